@@ -1,0 +1,15 @@
+# Notes
+
+## Open questions
+SPEC.md is silent on these. Each follows POSIX threads with deferred cancellation until the owner says otherwise.
+- Should closing the last protected section act on a waiting request? Here it doesn't: the request waits for the next cancellation point, and a thread that reaches its end first completes.
+- Should a thread that's waiting for a plain lock be cancelable? Here it isn't, so a request can't break a deadlock between locks.
+- May a script withdraw a cleanup without running it? Here it may, as with `pthread_cleanup_pop(0)`, and that cleanup no longer counts as registered.
+
+## Rules that must always hold
+1. Every cleanup that I registered runs exactly once, newest first, before my thread finishes.
+2. If my thread is canceled in a condition wait, it has its lock back before any cleanup runs.
+3. A canceled thread never swallows a wakeup or a message that another waiter could have used.
+4. My thread is canceled only on request, at a cancellation point, and never in a protected section.
+5. Canceling a sleeper takes the same time however many others sleep, and they keep their order.
+6. A rehearsal misses no step, and lists everything that was left held.
