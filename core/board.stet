@@ -1,0 +1,51 @@
+// Where every thread stands. A thread's status decides its queue, and the two only change together.
+
+import ./events { Status }
+import ./queues { Queues }
+import ./script { Lock, Script, Thread }
+
+pub type Queue = ready | lock(Lock)
+
+pub type Board { statuses: List<Status>, queues: Queues }
+
+// Every thread starts out ready, in the script's order.
+pub fn Board.new(script: Script) -> Board {
+  thread_count = script.threads.size
+  var board = Board {
+    statuses: List.filled(thread_count, Status.running),
+    queues: Queues(thread_count, 1 + script.locks.size),
+  }
+
+  for index in 0..thread_count { board.move(Thread(index), :running) }
+  board
+}
+
+pub fn Board.status(self, thread: Thread) -> Status { @statuses[Int(thread)] }
+
+// Returns the thread that has been in the queue longest.
+pub fn Board.first(self, queue: Queue) -> Thread? { Thread(try @queues.first(@number_of(queue))) }
+
+// Gives a thread a status, and puts it at the back of that status's queue.
+pub fn Board.move(edit self, thread: Thread, status: Status) {
+  @statuses[Int(thread)] = status
+  if queue_for(status) is some(queue) {
+    @queues.move_to_back(u32(thread), @number_of(queue))
+  } else {
+    @queues.remove(u32(thread))
+  }
+}
+
+fn queue_for(status: Status) -> Queue? {
+  match status {
+    :running => :ready
+    :locking(lock) => :lock(lock)
+    :finished => none
+  }
+}
+
+fn Board.number_of(self, queue: Queue) -> Int {
+  match queue {
+    :ready => 0
+    :lock(lock) => 1 + Int(lock)
+  }
+}

@@ -1,0 +1,69 @@
+// Runs a script's threads, one turn at a time.
+
+part machine/locks
+
+import ./board { Board }
+import ./events { Action, Effect, Event, Status }
+import ./script { Lock, Script, Step, Thread }
+
+// One run of a script. A copy of a machine goes on by itself, so a run can be forked at any turn.
+pub type Machine {
+  script: Frozen<Script>,
+  board: Board,
+  steps_begun: SideTable<Thread, Size>,
+  owners: SideTable<Lock, Thread?>,
+}
+
+pub fn Machine.new(take script: Script) -> Machine {
+  Machine {
+    board: Board(script),
+    steps_begun: SideTable.filled(script.threads, 0),
+    owners: SideTable.filled(script.locks, none),
+    script: Frozen.of(script),
+  }
+}
+
+pub fn Machine.status(self, thread: Thread) -> Status { @board.status(thread) }
+
+pub fn Machine.owner(self, lock: Lock) -> Thread? { @owners[lock] }
+
+// Gives a turn to the next thread, or returns none if all are finished or asleep.
+pub fn Machine.next(edit self) -> ignorable Event? { @step(try @board.first(:ready)) }
+
+// Takes turns until all threads are finished or asleep.
+pub fn Machine.run(edit self) {
+  while @next() is not none {}
+}
+
+// Does what `run` does, and returns each turn's event.
+pub fn Machine.run_with_trace(edit self) -> List<Event> {
+  var events = List<Event>()
+  while @next() is some(event) { events.push(event) }
+  events
+}
+
+// Gives a turn to a thread of the caller's choice, or returns none if it's finished or asleep.
+pub fn Machine.step(edit self, thread: Thread) -> ignorable Event? {
+  if not @status(thread).is_ready() { return none }
+  @board.move(thread, :running)
+  (action, effect) = @advance(thread)
+  Event { thread, action, effect }
+}
+
+fn Machine.advance(edit self, thread: Thread) -> (Action, Effect) {
+  step = @script.threads[thread].steps.get(@steps_begun[thread]) else {
+    @board.move(thread, :finished)
+    return (:finish, :done)
+  }
+
+  @steps_begun[thread] += 1
+  (:step(step), @perform(thread, step))
+}
+
+fn Machine.perform(edit self, thread: Thread, step: Step) -> Effect {
+  match step {
+    :work(_) => :done
+    :lock(lock) => @lock(thread, lock)
+    :unlock(lock) => @unlock(thread, lock)
+  }
+}
