@@ -9,6 +9,7 @@ import ./core/script
 // Writing a script.
 pub type Script = script.Script
 pub type Step = script.Step
+pub type Cleanup = script.Cleanup
 pub type Thread = script.Thread
 pub type Lock = script.Lock
 
@@ -19,3 +20,5 @@ pub type Action = events.Action
 pub type Effect = events.Effect
 pub type Misuse = events.Misuse
 pub type Status = events.Status
+pub type Outcome = events.Outcome
+pub type Delivery = events.Delivery

@@ -1,9 +1,10 @@
 // Runs a script's threads, one turn at a time.
 
-part machine/locks
+part machine/cancellation, machine/locks
 
 import ./board { Board }
-import ./events { Action, Effect, Event, Status }
+import ./events { Action, Delivery, Effect, Event, Outcome, Status }
+import ./lifecycle { Lifecycle }
 import ./script { Lock, Script, Step, Thread }
 
 // One run of a script. A copy of a machine goes on by itself, so a run can be forked at any turn.
@@ -11,6 +12,7 @@ pub type Machine {
   script: Frozen<Script>,
   board: Board,
   steps_begun: SideTable<Thread, Size>,
+  lifecycles: SideTable<Thread, Lifecycle>,
   owners: SideTable<Lock, Thread?>,
 }
 
@@ -18,12 +20,16 @@ pub fn Machine.new(take script: Script) -> Machine {
   Machine {
     board: Board(script),
     steps_begun: SideTable.filled(script.threads, 0),
+    lifecycles: SideTable.filled(script.threads, Lifecycle()),
     owners: SideTable.filled(script.locks, none),
     script: Frozen.of(script),
   }
 }
 
 pub fn Machine.status(self, thread: Thread) -> Status { @board.status(thread) }
+
+// Returns how a thread ends, or none if it hasn't started to unwind.
+pub fn Machine.outcome(self, thread: Thread) -> Outcome? { @lifecycles[thread].outcome }
 
 pub fn Machine.owner(self, lock: Lock) -> Thread? { @owners[lock] }
 
@@ -51,19 +57,32 @@ pub fn Machine.step(edit self, thread: Thread) -> ignorable Event? {
 }
 
 fn Machine.advance(edit self, thread: Thread) -> (Action, Effect) {
+  if @outcome(thread) is some(outcome) { return @unwind(thread, outcome) }
   step = @script.threads[thread].steps.get(@steps_begun[thread]) else {
-    @board.move(thread, :finished)
-    return (:finish, :done)
+    @lifecycles[thread].complete()
+    return @unwind(thread, :completed)
   }
 
   @steps_begun[thread] += 1
+  if step is :pop_cleanup and @run_cleanup(thread) is some(turn) { return turn }
   (:step(step), @perform(thread, step))
 }
 
 fn Machine.perform(edit self, thread: Thread, step: Step) -> Effect {
   match step {
-    :work(_) => :done
-    :lock(lock) => @lock(thread, lock)
-    :unlock(lock) => @unlock(thread, lock)
+    :work(_) => {}
+    :lock(lock) => return @lock(thread, lock)
+    :unlock(lock) => return @unlock(thread, lock)
+    :cancel(target) => _ = @cancel(target)
+    :test_cancel => if @lifecycles[thread].act_on_request() { return :canceled }
+    :protect => @lifecycles[thread].open_section()
+    :unprotect => if not @lifecycles[thread].close_section() { return :refused(:no_open_section) }
+    :push_cleanup(cleanup) => @lifecycles[thread].push_cleanup(cleanup)
+    :pop_cleanup => return :refused(:no_cleanup)  // If there were one, `advance` would have run it.
+    :dismiss_cleanup => if @lifecycles[thread].pop_cleanup() is none {
+      return :refused(:no_cleanup)
+    }
   }
+
+  :done
 }

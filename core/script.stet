@@ -11,6 +11,31 @@ pub type Step =
   | lock(Lock)
   // Hands the lock to the thread that has waited longest.
   | unlock(Lock)
+  // Asks a thread to stop, as `Machine.cancel` does.
+  | cancel(Thread)
+  // A cancellation point that does nothing else.
+  | test_cancel
+  // Opens a protected section, in which the thread can't be canceled. Sections nest.
+  | protect
+  | unprotect
+  // Registers a cleanup.
+  | push_cleanup(Cleanup)
+  // Runs the newest cleanup now.
+  | pop_cleanup
+  // Withdraws the newest cleanup without running it.
+  | dismiss_cleanup
+
+// A step that's safe to take while unwinding. Its record is just a tag and a 32-bit operand.
+pub type Cleanup = work(u32) | lock(Lock) | unlock(Lock) | cancel(Thread)
+
+internal fn Cleanup.step(self) -> Step {
+  match self {
+    :work(number) => :work(number)
+    :lock(lock) => :lock(lock)
+    :unlock(lock) => :unlock(lock)
+    :cancel(thread) => :cancel(thread)
+  }
+}
 
 internal data ThreadEntry { name: Text, steps: List<Step> = [] }
 internal data LockEntry { name: Text }
@@ -42,8 +67,12 @@ pub fn Script.add_lock(edit self, name: Str) -> Lock {
 }
 
 fn Script.has_handles_of(self, step: Step) -> Bool {
+  decreases Int(step is :push_cleanup(_))
+
   match step {
-    :work(_) => true
+    :work(_) | :test_cancel | :protect | :unprotect | :pop_cleanup | :dismiss_cleanup => true
+    :push_cleanup(cleanup) => @has_handles_of(cleanup.step())
+    :cancel(thread) => Int(thread) < @threads.size
     :lock(lock) | :unlock(lock) => Int(lock) < @locks.size
   }
 }

@@ -1,4 +1,4 @@
-import orderly { Effect, Event, Machine, Thread }
+import orderly { Cleanup, Effect, Event, Machine, Thread }
 
 // Runs one thread until it's finished or asleep.
 pub fn run_alone(edit machine: Machine, thread: Thread) -> ignorable List<Event> {
@@ -8,3 +8,7 @@ pub fn run_alone(edit machine: Machine, thread: Thread) -> ignorable List<Event>
 }
 
 pub fn effects(events: [Event]) -> List<Effect> { events.map(event => event.effect) }
+
+pub fn cleanups(events: [Event]) -> List<Cleanup> {
+  events.filter_map(event => if event.action is :cleanup(cleanup) { some(cleanup) } else { none })
+}
