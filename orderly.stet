@@ -12,6 +12,7 @@ pub type Step = script.Step
 pub type Cleanup = script.Cleanup
 pub type Thread = script.Thread
 pub type Lock = script.Lock
+pub type Condition = script.Condition
 
 // Running it.
 pub type Machine = machine.Machine
@@ -20,5 +21,6 @@ pub type Action = events.Action
 pub type Effect = events.Effect
 pub type Misuse = events.Misuse
 pub type Status = events.Status
+pub type Wakeup = events.Wakeup
 pub type Outcome = events.Outcome
 pub type Delivery = events.Delivery

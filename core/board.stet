@@ -2,18 +2,19 @@
 
 import ./events { Status }
 import ./queues { Queues }
-import ./script { Lock, Script, Thread }
+import ./script { Condition, Lock, Script, Thread }
 
-pub type Queue = ready | lock(Lock)
+pub type Queue = ready | lock(Lock) | condition(Condition)
 
-pub type Board { statuses: List<Status>, queues: Queues }
+pub type Board { statuses: List<Status>, queues: Queues, script: Frozen<Script> }
 
 // Every thread starts out ready, in the script's order.
-pub fn Board.new(script: Script) -> Board {
+pub fn Board.new(script: Frozen<Script>) -> Board {
   thread_count = script.threads.size
   var board = Board {
     statuses: List.filled(thread_count, Status.running),
-    queues: Queues(thread_count, 1 + script.locks.size),
+    queues: Queues(thread_count, 1 + script.locks.size + script.conditions.size),
+    script,
   }
 
   for index in 0..thread_count { board.move(Thread(index), :running) }
@@ -28,17 +29,26 @@ pub fn Board.first(self, queue: Queue) -> Thread? { Thread(try @queues.first(@nu
 // Gives a thread a status, and puts it at the back of that status's queue.
 pub fn Board.move(edit self, thread: Thread, status: Status) {
   @statuses[Int(thread)] = status
-  if queue_for(status) is some(queue) {
+  if @queue_for(status) is some(queue) {
     @queues.move_to_back(u32(thread), @number_of(queue))
   } else {
     @queues.remove(u32(thread))
   }
 }
 
-fn queue_for(status: Status) -> Queue? {
+// Gives a thread another status that has the same queue, in which it keeps its place.
+pub fn Board.relabel(edit self, thread: Thread, status: Status) {
+  require @queue_for(status) == @queue_for(@status(thread))
+
+  @statuses[Int(thread)] = status
+}
+
+fn Board.queue_for(self, status: Status) -> Queue? {
   match status {
-    :running => :ready
+    :running | :woken(_, _) => :ready
     :locking(lock) => :lock(lock)
+    :waiting(condition) => :condition(condition)
+    :relocking(condition, _) => :lock(@script.conditions[condition].lock)
     :finished => none
   }
 }
@@ -47,5 +57,6 @@ fn Board.number_of(self, queue: Queue) -> Int {
   match queue {
     :ready => 0
     :lock(lock) => 1 + Int(lock)
+    :condition(condition) => 1 + @script.locks.size + Int(condition)
   }
 }

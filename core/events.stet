@@ -1,11 +1,16 @@
 // What a machine tells its caller about its threads.
 
-import ./script { Cleanup, Lock, Step, Thread }
+import ./script { Cleanup, Condition, Lock, Step, Thread }
 
 // What a thread did with one turn.
 pub data Event { thread: Thread, action: Action, effect: Effect }
 
-pub type Action = step(Step) | cleanup(Cleanup) | finish(Outcome)
+pub type Action =
+  | step(Step)
+  // Finishes the step or cleanup that the thread slept in.
+  | resume
+  | cleanup(Cleanup)
+  | finish(Outcome)
 
 pub type Effect =
   | done
@@ -23,15 +28,40 @@ pub type Outcome = completed | canceled
 pub type Delivery =
   // The thread will act on it at its next cancellation point outside a protected section.
   | pending
+  // The thread was inside a cancellation point, and has been canceled.
+  | interrupted
+  // The same, and the wakeup that it could no longer use went to this thread.
+  | passed_wakeup(Thread)
   // The thread is already unwinding, or has finished.
   | too_late
 
-pub type Status = running | locking(Lock) | finished
+pub type Status =
+  | running
+  // Asleep in a lock's queue.
+  | locking(Lock)
+  // Asleep in a condition's queue.
+  | waiting(Condition)
+  // Woken from a condition wait, but asleep until it gets the lock back.
+  | relocking(Condition, Wakeup)
+  // Has the lock back, and leaves the wait in its next turn.
+  | woken(Condition, Wakeup)
+  | finished
+
+// What ended a condition wait.
+pub type Wakeup = signal | broadcast | cancel
 
 // Whether a thread with this status can take a turn.
 pub fn Status.is_ready(self) -> Bool {
   match self {
-    :running => true
-    :locking(_) | :finished => false
+    :running | :woken(_, _) => true
+    :locking(_) | :waiting(_) | :relocking(_, _) | :finished => false
+  }
+}
+
+// A thread stays inside a wait until the turn in which it resumes, even after it has been woken.
+internal fn Status.is_in_cancellation_point(self) -> Bool {
+  match self {
+    :waiting(_) | :relocking(_, _) | :woken(_, _) => true
+    :running | :locking(_) | :finished => false
   }
 }

@@ -1,11 +1,11 @@
 // Runs a script's threads, one turn at a time.
 
-part machine/cancellation, machine/locks
+part machine/cancellation, machine/conditions, machine/locks
 
 import ./board { Board }
-import ./events { Action, Delivery, Effect, Event, Outcome, Status }
+import ./events { Action, Delivery, Effect, Event, Outcome, Status, Wakeup }
 import ./lifecycle { Lifecycle }
-import ./script { Lock, Script, Step, Thread }
+import ./script { Condition, Lock, Script, Step, Thread }
 
 // One run of a script. A copy of a machine goes on by itself, so a run can be forked at any turn.
 pub type Machine {
@@ -17,12 +17,13 @@ pub type Machine {
 }
 
 pub fn Machine.new(take script: Script) -> Machine {
+  frozen = Frozen.of(script)
   Machine {
-    board: Board(script),
-    steps_begun: SideTable.filled(script.threads, 0),
-    lifecycles: SideTable.filled(script.threads, Lifecycle()),
-    owners: SideTable.filled(script.locks, none),
-    script: Frozen.of(script),
+    board: Board(frozen),
+    steps_begun: SideTable.filled(frozen.threads, 0),
+    lifecycles: SideTable.filled(frozen.threads, Lifecycle()),
+    owners: SideTable.filled(frozen.locks, none),
+    script: frozen,
   }
 }
 
@@ -50,10 +51,16 @@ pub fn Machine.run_with_trace(edit self) -> List<Event> {
 
 // Gives a turn to a thread of the caller's choice, or returns none if it's finished or asleep.
 pub fn Machine.step(edit self, thread: Thread) -> ignorable Event? {
-  if not @status(thread).is_ready() { return none }
+  status = @status(thread)
+  if not status.is_ready() { return none }
   @board.move(thread, :running)
-  (action, effect) = @advance(thread)
+  (action, effect) = if status is :running { @advance(thread) } else { (:resume, @resume(status)) }
   Event { thread, action, effect }
+}
+
+// Finishes the wait that a thread was woken from.
+fn Machine.resume(self, status: Status) -> Effect {
+  if status is :woken(_, :cancel) { :canceled } else { :done }
 }
 
 fn Machine.advance(edit self, thread: Thread) -> (Action, Effect) {
@@ -73,6 +80,9 @@ fn Machine.perform(edit self, thread: Thread, step: Step) -> Effect {
     :work(_) => {}
     :lock(lock) => return @lock(thread, lock)
     :unlock(lock) => return @unlock(thread, lock)
+    :wait(condition) => return @wait(thread, condition)
+    :signal(condition) => _ = @signal(condition)
+    :broadcast(condition) => @broadcast(condition)
     :cancel(target) => _ = @cancel(target)
     :test_cancel => if @lifecycles[thread].act_on_request() { return :canceled }
     :protect => @lifecycles[thread].open_section()

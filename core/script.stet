@@ -3,6 +3,7 @@
 // A handle belongs to the script that returned it.
 pub type Thread = index of Script.threads
 pub type Lock = index of Script.locks
+pub type Condition = index of Script.conditions
 
 pub type Step =
   // Does nothing. The number tells it apart in a trace.
@@ -11,6 +12,11 @@ pub type Step =
   | lock(Lock)
   // Hands the lock to the thread that has waited longest.
   | unlock(Lock)
+  // Gives up the condition's lock, sleeps until woken, and regains the lock. A cancellation point.
+  | wait(Condition)
+  // Wakes the thread that has waited longest, if any.
+  | signal(Condition)
+  | broadcast(Condition)
   // Asks a thread to stop, as `Machine.cancel` does.
   | cancel(Thread)
   // A cancellation point that does nothing else.
@@ -26,23 +32,33 @@ pub type Step =
   | dismiss_cleanup
 
 // A step that's safe to take while unwinding. Its record is just a tag and a 32-bit operand.
-pub type Cleanup = work(u32) | lock(Lock) | unlock(Lock) | cancel(Thread)
+pub type Cleanup =
+  | work(u32)
+  | lock(Lock)
+  | unlock(Lock)
+  | signal(Condition)
+  | broadcast(Condition)
+  | cancel(Thread)
 
 internal fn Cleanup.step(self) -> Step {
   match self {
     :work(number) => :work(number)
     :lock(lock) => :lock(lock)
     :unlock(lock) => :unlock(lock)
+    :signal(condition) => :signal(condition)
+    :broadcast(condition) => :broadcast(condition)
     :cancel(thread) => :cancel(thread)
   }
 }
 
 internal data ThreadEntry { name: Text, steps: List<Step> = [] }
 internal data LockEntry { name: Text }
+internal data ConditionEntry { name: Text, lock: Lock }
 
 pub type Script {
   internal readonly threads: List<ThreadEntry> = [],
   internal readonly locks: List<LockEntry> = [],
+  internal readonly conditions: List<ConditionEntry> = [],
 }
 
 pub fn Script.new() -> Script { Script {} }
@@ -66,6 +82,14 @@ pub fn Script.add_lock(edit self, name: Str) -> Lock {
   Lock(@locks.size - 1)
 }
 
+// Adds a condition variable. A thread has to hold its lock in order to wait on it.
+pub fn Script.add_condition(edit self, name: Str, lock: Lock) -> Condition {
+  require Int(lock) < @locks.size
+
+  @conditions.push(ConditionEntry { name, lock })
+  Condition(@conditions.size - 1)
+}
+
 fn Script.has_handles_of(self, step: Step) -> Bool {
   decreases Int(step is :push_cleanup(_))
 
@@ -74,5 +98,7 @@ fn Script.has_handles_of(self, step: Step) -> Bool {
     :push_cleanup(cleanup) => @has_handles_of(cleanup.step())
     :cancel(thread) => Int(thread) < @threads.size
     :lock(lock) | :unlock(lock) => Int(lock) < @locks.size
+    :wait(condition) | :signal(condition) | :broadcast(condition) =>
+      Int(condition) < @conditions.size
   }
 }

@@ -2,11 +2,34 @@
 
 part of machine
 
-// Asks a thread to stop. It does so at its next cancellation point outside a protected section.
+// Asks a thread to stop, in constant time. Unless it's in a protected section, it's canceled at
+// once if it's inside a cancellation point, and otherwise when it reaches one.
 pub fn Machine.cancel(edit self, thread: Thread) -> ignorable Delivery {
   if @lifecycles[thread].outcome is not none { return :too_late }
   @lifecycles[thread].request_cancel()
-  :pending
+  if not @status(thread).is_in_cancellation_point() { return :pending }
+  if not @lifecycles[thread].act_on_request() { return :pending }
+  if @interrupt(thread) is some(heir) { :passed_wakeup(heir) } else { :interrupted }
+}
+
+// Ends the wait of a thread that has just been canceled. Returns the thread that inherits its
+// wakeup, if any.
+fn Machine.interrupt(edit self, thread: Thread) -> Thread? {
+  match @status(thread) {
+    :waiting(condition) => {
+      @wake(thread, condition, :cancel)
+      none
+    }
+    :relocking(condition, wakeup) => {
+      @board.relabel(thread, :relocking(condition, :cancel))
+      @pass_on_wakeup(condition, wakeup)
+    }
+    :woken(condition, wakeup) => {
+      @board.relabel(thread, :woken(condition, :cancel))
+      @pass_on_wakeup(condition, wakeup)
+    }
+    :running | :locking(_) | :finished => panic("only a cancellation point can be interrupted")
+  }
 }
 
 // Takes one turn of a thread that has left its steps.

@@ -21,5 +21,10 @@ fn Machine.unlock(edit self, thread: Thread, lock: Lock) -> Effect {
 
 fn Machine.hand_on_lock(edit self, lock: Lock) {
   @owners[lock] = @board.first(:lock(lock))
-  if @owners[lock] is some(heir) { @board.move(heir, :running) }
+  heir = @owners[lock] else return
+  if @status(heir) is :relocking(condition, wakeup) {
+    @board.move(heir, :woken(condition, wakeup))
+  } else {
+    @board.move(heir, :running)
+  }
 }

@@ -1,0 +1,42 @@
+// Condition waits. A waiter that's woken while the lock is held moves straight to the lock's queue,
+// so it takes no turn until it has the lock again.
+
+part of machine
+
+fn Machine.wait(edit self, thread: Thread, condition: Condition) -> Effect {
+  lock = @lock_of(condition)
+  if @owners[lock] != thread { return :refused(:lock_not_held) }
+  if @lifecycles[thread].act_on_request() { return :canceled }
+  @board.move(thread, :waiting(condition))
+  @hand_on_lock(lock)
+  :slept
+}
+
+// Wakes the thread that has waited longest, and returns it.
+fn Machine.signal(edit self, condition: Condition) -> Thread? {
+  waiter = try @board.first(:condition(condition))
+  @wake(waiter, condition, :signal)
+  waiter
+}
+
+fn Machine.broadcast(edit self, condition: Condition) {
+  while @board.first(:condition(condition)) is some(waiter) { @wake(waiter, condition, :broadcast) }
+}
+
+// This is the only way out of a condition's queue, so a canceled waiter regains its lock too.
+fn Machine.wake(edit self, waiter: Thread, condition: Condition, wakeup: Wakeup) {
+  lock = @lock_of(condition)
+  if @owners[lock] is none {
+    @owners[lock] = waiter
+    @board.move(waiter, :woken(condition, wakeup))
+  } else {
+    @board.move(waiter, :relocking(condition, wakeup))
+  }
+}
+
+// A signal was meant for one waiter, so it goes to the next. A broadcast has reached them all.
+fn Machine.pass_on_wakeup(edit self, condition: Condition, wakeup: Wakeup) -> Thread? {
+  if wakeup == :signal { @signal(condition) } else { none }
+}
+
+fn Machine.lock_of(self, condition: Condition) -> Lock { @script.conditions[condition].lock }
