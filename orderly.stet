@@ -13,6 +13,7 @@ pub type Cleanup = script.Cleanup
 pub type Thread = script.Thread
 pub type Lock = script.Lock
 pub type Condition = script.Condition
+pub type Pool = script.Pool
 
 // Running it.
 pub type Machine = machine.Machine

@@ -2,18 +2,19 @@
 
 import ./events { Status }
 import ./queues { Queues }
-import ./script { Condition, Lock, Script, Thread }
+import ./script { Condition, Lock, Pool, Script, Thread }
 
-pub type Queue = ready | lock(Lock) | condition(Condition)
+pub type Queue = ready | lock(Lock) | condition(Condition) | pool(Pool)
 
 pub type Board { statuses: List<Status>, queues: Queues, script: Frozen<Script> }
 
 // Every thread starts out ready, in the script's order.
 pub fn Board.new(script: Frozen<Script>) -> Board {
   thread_count = script.threads.size
+  queue_count = 1 + script.locks.size + script.conditions.size + script.pools.size
   var board = Board {
     statuses: List.filled(thread_count, Status.running),
-    queues: Queues(thread_count, 1 + script.locks.size + script.conditions.size),
+    queues: Queues(thread_count, queue_count),
     script,
   }
 
@@ -45,10 +46,11 @@ pub fn Board.relabel(edit self, thread: Thread, status: Status) {
 
 fn Board.queue_for(self, status: Status) -> Queue? {
   match status {
-    :running | :woken(_, _) => :ready
+    :running | :woken(_, _) | :granted(_) | :interrupted => :ready
     :locking(lock) => :lock(lock)
     :waiting(condition) => :condition(condition)
     :relocking(condition, _) => :lock(@script.conditions[condition].lock)
+    :acquiring(pool) => :pool(pool)
     :finished => none
   }
 }
@@ -58,5 +60,6 @@ fn Board.number_of(self, queue: Queue) -> Int {
     :ready => 0
     :lock(lock) => 1 + Int(lock)
     :condition(condition) => 1 + @script.locks.size + Int(condition)
+    :pool(pool) => 1 + @script.locks.size + @script.conditions.size + Int(pool)
   }
 }

@@ -1,6 +1,6 @@
 // What a machine tells its caller about its threads.
 
-import ./script { Cleanup, Condition, Lock, Step, Thread }
+import ./script { Cleanup, Condition, Lock, Pool, Step, Thread }
 
 // What a thread did with one turn.
 pub data Event { thread: Thread, action: Action, effect: Effect }
@@ -20,7 +20,7 @@ pub type Effect =
   // The action changed nothing, and the thread goes on to its next one.
   | refused(Misuse)
 
-pub type Misuse = lock_already_held | lock_not_held | no_open_section | no_cleanup
+pub type Misuse = lock_already_held | lock_not_held | unit_not_held | no_open_section | no_cleanup
 
 pub type Outcome = completed | canceled
 
@@ -45,6 +45,12 @@ pub type Status =
   | relocking(Condition, Wakeup)
   // Has the lock back, and leaves the wait in its next turn.
   | woken(Condition, Wakeup)
+  // Asleep in a pool's queue.
+  | acquiring(Pool)
+  // Has a unit set aside for it, and takes it in its next turn.
+  | granted(Pool)
+  // Was canceled in a wait that has no lock to regain, and leaves it in its next turn.
+  | interrupted
   | finished
 
 // What ended a condition wait.
@@ -53,15 +59,15 @@ pub type Wakeup = signal | broadcast | cancel
 // Whether a thread with this status can take a turn.
 pub fn Status.is_ready(self) -> Bool {
   match self {
-    :running | :woken(_, _) => true
-    :locking(_) | :waiting(_) | :relocking(_, _) | :finished => false
+    :running | :woken(_, _) | :granted(_) | :interrupted => true
+    :locking(_) | :waiting(_) | :relocking(_, _) | :acquiring(_) | :finished => false
   }
 }
 
 // A thread stays inside a wait until the turn in which it resumes, even after it has been woken.
 internal fn Status.is_in_cancellation_point(self) -> Bool {
   match self {
-    :waiting(_) | :relocking(_, _) | :woken(_, _) => true
-    :running | :locking(_) | :finished => false
+    :waiting(_) | :relocking(_, _) | :woken(_, _) | :acquiring(_) | :granted(_) => true
+    :running | :locking(_) | :interrupted | :finished => false
   }
 }

@@ -1,11 +1,11 @@
 // Runs a script's threads, one turn at a time.
 
-part machine/cancellation, machine/conditions, machine/locks
+part machine/cancellation, machine/conditions, machine/locks, machine/pools
 
 import ./board { Board }
 import ./events { Action, Delivery, Effect, Event, Outcome, Status, Wakeup }
 import ./lifecycle { Lifecycle }
-import ./script { Condition, Lock, Script, Step, Thread }
+import ./script { Condition, Lock, Pool, Script, Step, Thread }
 
 // One run of a script. A copy of a machine goes on by itself, so a run can be forked at any turn.
 pub type Machine {
@@ -14,6 +14,8 @@ pub type Machine {
   steps_begun: SideTable<Thread, Size>,
   lifecycles: SideTable<Thread, Lifecycle>,
   owners: SideTable<Lock, Thread?>,
+  available_units: SideTable<Pool, Size>,
+  held_units: Map<(Thread, Pool), Size> = Map(),
 }
 
 pub fn Machine.new(take script: Script) -> Machine {
@@ -23,6 +25,7 @@ pub fn Machine.new(take script: Script) -> Machine {
     steps_begun: SideTable.filled(frozen.threads, 0),
     lifecycles: SideTable.filled(frozen.threads, Lifecycle()),
     owners: SideTable.filled(frozen.locks, none),
+    available_units: SideTable.filled_by(frozen.pools, pool => Size(pool.units)),
     script: frozen,
   }
 }
@@ -54,13 +57,30 @@ pub fn Machine.step(edit self, thread: Thread) -> ignorable Event? {
   status = @status(thread)
   if not status.is_ready() { return none }
   @board.move(thread, :running)
-  (action, effect) = if status is :running { @advance(thread) } else { (:resume, @resume(status)) }
+  (action, effect) = if status is :running {
+    @advance(thread)
+  } else {
+    (:resume, @resume(thread, status))
+  }
+
   Event { thread, action, effect }
 }
 
 // Finishes the wait that a thread was woken from.
-fn Machine.resume(self, status: Status) -> Effect {
-  if status is :woken(_, :cancel) { :canceled } else { :done }
+fn Machine.resume(edit self, thread: Thread, status: Status) -> Effect {
+  match status {
+    :woken(_, :cancel) | :interrupted => :canceled
+    :woken(_, _) => {
+      step = @script.threads[thread].steps[@steps_begun[thread] - 1]
+      if step is :wait_for(condition, pool) { @wait_for(thread, condition, pool) } else { :done }
+    }
+    :granted(pool) => {
+      @hold_unit(thread, pool)
+      :done
+    }
+    :running | :locking(_) | :waiting(_) | :relocking(_, _) | :acquiring(_) | :finished =>
+      panic("only a thread that has been woken can resume")
+  }
 }
 
 fn Machine.advance(edit self, thread: Thread) -> (Action, Effect) {
@@ -81,8 +101,13 @@ fn Machine.perform(edit self, thread: Thread, step: Step) -> Effect {
     :lock(lock) => return @lock(thread, lock)
     :unlock(lock) => return @unlock(thread, lock)
     :wait(condition) => return @wait(thread, condition)
+    :wait_for(condition, pool) => return @wait_for(thread, condition, pool)
     :signal(condition) => _ = @signal(condition)
     :broadcast(condition) => @broadcast(condition)
+    :produce(pool) => _ = @offer_unit(pool)
+    :acquire(pool) => return @acquire(thread, pool)
+    :release(pool) => return @release(thread, pool)
+    :consume(pool) => return @drop_unit(thread, pool)
     :cancel(target) => _ = @cancel(target)
     :test_cancel => if @lifecycles[thread].act_on_request() { return :canceled }
     :protect => @lifecycles[thread].open_section()

@@ -4,6 +4,7 @@
 pub type Thread = index of Script.threads
 pub type Lock = index of Script.locks
 pub type Condition = index of Script.conditions
+pub type Pool = index of Script.pools
 
 pub type Step =
   // Does nothing. The number tells it apart in a trace.
@@ -14,9 +15,19 @@ pub type Step =
   | unlock(Lock)
   // Gives up the condition's lock, sleeps until woken, and regains the lock. A cancellation point.
   | wait(Condition)
+  // Waits again and again while the pool is empty, as a reader does for a message.
+  | wait_for(Condition, Pool)
   // Wakes the thread that has waited longest, if any.
   | signal(Condition)
   | broadcast(Condition)
+  // Adds a new unit to a pool.
+  | produce(Pool)
+  // Takes a unit and holds it. If the pool is empty, this sleeps, and is a cancellation point.
+  | acquire(Pool)
+  // Puts back a unit that the thread holds.
+  | release(Pool)
+  // Uses up a unit that the thread holds.
+  | consume(Pool)
   // Asks a thread to stop, as `Machine.cancel` does.
   | cancel(Thread)
   // A cancellation point that does nothing else.
@@ -38,6 +49,9 @@ pub type Cleanup =
   | unlock(Lock)
   | signal(Condition)
   | broadcast(Condition)
+  | produce(Pool)
+  | release(Pool)
+  | consume(Pool)
   | cancel(Thread)
 
 internal fn Cleanup.step(self) -> Step {
@@ -47,6 +61,9 @@ internal fn Cleanup.step(self) -> Step {
     :unlock(lock) => :unlock(lock)
     :signal(condition) => :signal(condition)
     :broadcast(condition) => :broadcast(condition)
+    :produce(pool) => :produce(pool)
+    :release(pool) => :release(pool)
+    :consume(pool) => :consume(pool)
     :cancel(thread) => :cancel(thread)
   }
 }
@@ -54,11 +71,13 @@ internal fn Cleanup.step(self) -> Step {
 internal data ThreadEntry { name: Text, steps: List<Step> = [] }
 internal data LockEntry { name: Text }
 internal data ConditionEntry { name: Text, lock: Lock }
+internal data PoolEntry { name: Text, units: u32 }
 
 pub type Script {
   internal readonly threads: List<ThreadEntry> = [],
   internal readonly locks: List<LockEntry> = [],
   internal readonly conditions: List<ConditionEntry> = [],
+  internal readonly pools: List<PoolEntry> = [],
 }
 
 pub fn Script.new() -> Script { Script {} }
@@ -90,6 +109,12 @@ pub fn Script.add_condition(edit self, name: Str, lock: Lock) -> Condition {
   Condition(@conditions.size - 1)
 }
 
+// Adds a pool of interchangeable units, such as buffers, connections or messages.
+pub fn Script.add_pool(edit self, name: Str, units: u32 = 0) -> Pool {
+  @pools.push(PoolEntry { name, units })
+  Pool(@pools.size - 1)
+}
+
 fn Script.has_handles_of(self, step: Step) -> Bool {
   decreases Int(step is :push_cleanup(_))
 
@@ -100,5 +125,7 @@ fn Script.has_handles_of(self, step: Step) -> Bool {
     :lock(lock) | :unlock(lock) => Int(lock) < @locks.size
     :wait(condition) | :signal(condition) | :broadcast(condition) =>
       Int(condition) < @conditions.size
+    :wait_for(condition, pool) => Int(condition) < @conditions.size and Int(pool) < @pools.size
+    :produce(pool) | :acquire(pool) | :release(pool) | :consume(pool) => Int(pool) < @pools.size
   }
 }

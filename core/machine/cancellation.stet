@@ -28,7 +28,16 @@ fn Machine.interrupt(edit self, thread: Thread) -> Thread? {
       @board.relabel(thread, :woken(condition, :cancel))
       @pass_on_wakeup(condition, wakeup)
     }
-    :running | :locking(_) | :finished => panic("only a cancellation point can be interrupted")
+    :acquiring(_) => {
+      @board.move(thread, :interrupted)
+      none
+    }
+    :granted(pool) => {
+      @board.relabel(thread, :interrupted)
+      @offer_unit(pool)
+    }
+    :running | :locking(_) | :interrupted | :finished =>
+      panic("only a cancellation point can be interrupted")
   }
 }
 

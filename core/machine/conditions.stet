@@ -12,6 +12,11 @@ fn Machine.wait(edit self, thread: Thread, condition: Condition) -> Effect {
   :slept
 }
 
+fn Machine.wait_for(edit self, thread: Thread, condition: Condition, pool: Pool) -> Effect {
+  if @owners[@lock_of(condition)] != thread { return :refused(:lock_not_held) }
+  if @available(pool) > 0 { :done } else { @wait(thread, condition) }
+}
+
 // Wakes the thread that has waited longest, and returns it.
 fn Machine.signal(edit self, condition: Condition) -> Thread? {
   waiter = try @board.first(:condition(condition))
