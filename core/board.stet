@@ -4,17 +4,26 @@ import ./events { Status }
 import ./queues { Queues }
 import ./script { Condition, Lock, Pool, Script, Thread }
 
-pub type Queue = ready | lock(Lock) | condition(Condition) | pool(Pool)
+pub type Queue = ready | lock(Lock) | condition(Condition) | pool(Pool) | join(Thread)
 
-pub type Board { statuses: List<Status>, queues: Queues, script: Frozen<Script> }
+// The number of the first queue of each kind. The ready queue is 0.
+type Numbering { locks: Int, conditions: Int, pools: Int, joins: Int, count: Int }
+
+pub type Board {
+  statuses: List<Status>,
+  queues: Queues,
+  numbering: Numbering,
+  script: Frozen<Script>,
+}
 
 // Every thread starts out ready, in the script's order.
 pub fn Board.new(script: Frozen<Script>) -> Board {
   thread_count = script.threads.size
-  queue_count = 1 + script.locks.size + script.conditions.size + script.pools.size
+  numbering = Numbering(script)
   var board = Board {
     statuses: List.filled(thread_count, Status.running),
-    queues: Queues(thread_count, queue_count),
+    queues: Queues(thread_count, numbering.count),
+    numbering,
     script,
   }
 
@@ -25,13 +34,15 @@ pub fn Board.new(script: Frozen<Script>) -> Board {
 pub fn Board.status(self, thread: Thread) -> Status { @statuses[Int(thread)] }
 
 // Returns the thread that has been in the queue longest.
-pub fn Board.first(self, queue: Queue) -> Thread? { Thread(try @queues.first(@number_of(queue))) }
+pub fn Board.first(self, queue: Queue) -> Thread? {
+  Thread(try @queues.first(@numbering.of_queue(queue)))
+}
 
 // Gives a thread a status, and puts it at the back of that status's queue.
 pub fn Board.move(edit self, thread: Thread, status: Status) {
   @statuses[Int(thread)] = status
   if @queue_for(status) is some(queue) {
-    @queues.move_to_back(u32(thread), @number_of(queue))
+    @queues.move_to_back(u32(thread), @numbering.of_queue(queue))
   } else {
     @queues.remove(u32(thread))
   }
@@ -46,20 +57,30 @@ pub fn Board.relabel(edit self, thread: Thread, status: Status) {
 
 fn Board.queue_for(self, status: Status) -> Queue? {
   match status {
-    :running | :woken(_, _) | :granted(_) | :interrupted => :ready
+    :running | :woken(_, _) | :granted(_) | :joined(_) | :interrupted => :ready
     :locking(lock) => :lock(lock)
     :waiting(condition) => :condition(condition)
     :relocking(condition, _) => :lock(@script.conditions[condition].lock)
     :acquiring(pool) => :pool(pool)
+    :joining(target) => :join(target)
     :finished => none
   }
 }
 
-fn Board.number_of(self, queue: Queue) -> Int {
+fn Numbering.new(script: Script) -> Numbering {
+  locks = 1
+  conditions = locks + script.locks.size
+  pools = conditions + script.conditions.size
+  joins = pools + script.pools.size
+  Numbering { locks, conditions, pools, joins, count: joins + script.threads.size }
+}
+
+fn Numbering.of_queue(self, queue: Queue) -> Int {
   match queue {
     :ready => 0
-    :lock(lock) => 1 + Int(lock)
-    :condition(condition) => 1 + @script.locks.size + Int(condition)
-    :pool(pool) => 1 + @script.locks.size + @script.conditions.size + Int(pool)
+    :lock(lock) => @locks + Int(lock)
+    :condition(condition) => @conditions + Int(condition)
+    :pool(pool) => @pools + Int(pool)
+    :join(target) => @joins + Int(target)
   }
 }

@@ -15,12 +15,19 @@ pub type Action =
 pub type Effect =
   | done
   | slept
+  | joined(Outcome)
   // The thread was canceled instead, and will now unwind.
   | canceled
   // The action changed nothing, and the thread goes on to its next one.
   | refused(Misuse)
 
-pub type Misuse = lock_already_held | lock_not_held | unit_not_held | no_open_section | no_cleanup
+pub type Misuse =
+  | lock_already_held
+  | lock_not_held
+  | unit_not_held
+  | no_open_section
+  | no_cleanup
+  | joins_itself
 
 pub type Outcome = completed | canceled
 
@@ -49,6 +56,10 @@ pub type Status =
   | acquiring(Pool)
   // Has a unit set aside for it, and takes it in its next turn.
   | granted(Pool)
+  // Asleep until this thread finishes.
+  | joining(Thread)
+  // Learns this thread's outcome in its next turn.
+  | joined(Thread)
   // Was canceled in a wait that has no lock to regain, and leaves it in its next turn.
   | interrupted
   | finished
@@ -59,8 +70,8 @@ pub type Wakeup = signal | broadcast | cancel
 // Whether a thread with this status can take a turn.
 pub fn Status.is_ready(self) -> Bool {
   match self {
-    :running | :woken(_, _) | :granted(_) | :interrupted => true
-    :locking(_) | :waiting(_) | :relocking(_, _) | :acquiring(_) | :finished => false
+    :running | :woken(_, _) | :granted(_) | :joined(_) | :interrupted => true
+    :locking(_) | :waiting(_) | :relocking(_, _) | :acquiring(_) | :joining(_) | :finished => false
   }
 }
 
@@ -68,6 +79,7 @@ pub fn Status.is_ready(self) -> Bool {
 internal fn Status.is_in_cancellation_point(self) -> Bool {
   match self {
     :waiting(_) | :relocking(_, _) | :woken(_, _) | :acquiring(_) | :granted(_) => true
+    :joining(_) | :joined(_) => true
     :running | :locking(_) | :interrupted | :finished => false
   }
 }

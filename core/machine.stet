@@ -1,6 +1,6 @@
 // Runs a script's threads, one turn at a time.
 
-part machine/cancellation, machine/conditions, machine/locks, machine/pools
+part machine/cancellation, machine/conditions, machine/joins, machine/locks, machine/pools
 
 import ./board { Board }
 import ./events { Action, Delivery, Effect, Event, Outcome, Status, Wakeup }
@@ -78,8 +78,14 @@ fn Machine.resume(edit self, thread: Thread, status: Status) -> Effect {
       @hold_unit(thread, pool)
       :done
     }
-    :running | :locking(_) | :waiting(_) | :relocking(_, _) | :acquiring(_) | :finished =>
-      panic("only a thread that has been woken can resume")
+    :joined(target) => @joined(target)
+    :running
+      | :locking(_)
+      | :waiting(_)
+      | :relocking(_, _)
+      | :acquiring(_)
+      | :joining(_)
+      | :finished => panic("only a thread that has been woken can resume")
   }
 }
 
@@ -108,6 +114,7 @@ fn Machine.perform(edit self, thread: Thread, step: Step) -> Effect {
     :acquire(pool) => return @acquire(thread, pool)
     :release(pool) => return @release(thread, pool)
     :consume(pool) => return @drop_unit(thread, pool)
+    :join(target) => return @join(thread, target)
     :cancel(target) => _ = @cancel(target)
     :test_cancel => if @lifecycles[thread].act_on_request() { return :canceled }
     :protect => @lifecycles[thread].open_section()

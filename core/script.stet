@@ -28,6 +28,8 @@ pub type Step =
   | release(Pool)
   // Uses up a unit that the thread holds.
   | consume(Pool)
+  // Sleeps until a thread has finished, and learns its outcome. A cancellation point.
+  | join(Thread)
   // Asks a thread to stop, as `Machine.cancel` does.
   | cancel(Thread)
   // A cancellation point that does nothing else.
@@ -52,6 +54,7 @@ pub type Cleanup =
   | produce(Pool)
   | release(Pool)
   | consume(Pool)
+  | join(Thread)
   | cancel(Thread)
 
 internal fn Cleanup.step(self) -> Step {
@@ -64,6 +67,7 @@ internal fn Cleanup.step(self) -> Step {
     :produce(pool) => :produce(pool)
     :release(pool) => :release(pool)
     :consume(pool) => :consume(pool)
+    :join(thread) => :join(thread)
     :cancel(thread) => :cancel(thread)
   }
 }
@@ -121,7 +125,7 @@ fn Script.has_handles_of(self, step: Step) -> Bool {
   match step {
     :work(_) | :test_cancel | :protect | :unprotect | :pop_cleanup | :dismiss_cleanup => true
     :push_cleanup(cleanup) => @has_handles_of(cleanup.step())
-    :cancel(thread) => Int(thread) < @threads.size
+    :join(thread) | :cancel(thread) => Int(thread) < @threads.size
     :lock(lock) | :unlock(lock) => Int(lock) < @locks.size
     :wait(condition) | :signal(condition) | :broadcast(condition) =>
       Int(condition) < @conditions.size

@@ -28,13 +28,17 @@ fn Machine.interrupt(edit self, thread: Thread) -> Thread? {
       @board.relabel(thread, :woken(condition, :cancel))
       @pass_on_wakeup(condition, wakeup)
     }
-    :acquiring(_) => {
+    :acquiring(_) | :joining(_) => {
       @board.move(thread, :interrupted)
       none
     }
     :granted(pool) => {
       @board.relabel(thread, :interrupted)
       @offer_unit(pool)
+    }
+    :joined(_) => {
+      @board.relabel(thread, :interrupted)
+      none
     }
     :running | :locking(_) | :interrupted | :finished =>
       panic("only a cancellation point can be interrupted")
@@ -45,6 +49,7 @@ fn Machine.interrupt(edit self, thread: Thread) -> Thread? {
 fn Machine.unwind(edit self, thread: Thread, outcome: Outcome) -> (Action, Effect) {
   if @run_cleanup(thread) is some(turn) { return turn }
   @board.move(thread, :finished)
+  @wake_joiners(thread)
   (:finish(outcome), :done)
 }
 
