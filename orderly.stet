@@ -14,6 +14,7 @@ pub type Thread = script.Thread
 pub type Lock = script.Lock
 pub type Condition = script.Condition
 pub type Pool = script.Pool
+pub type Local = script.Local
 
 // Running it.
 pub type Machine = machine.Machine

@@ -1,6 +1,6 @@
 // What a machine tells its caller about its threads.
 
-import ./script { Cleanup, Condition, Lock, Pool, Step, Thread }
+import ./script { Cleanup, Condition, Local, Lock, Pool, Step, Thread }
 
 // What a thread did with one turn.
 pub data Event { thread: Thread, action: Action, effect: Effect }
@@ -10,6 +10,8 @@ pub type Action =
   // Finishes the step or cleanup that the thread slept in.
   | resume
   | cleanup(Cleanup)
+  // Removes a thread-local value, and runs its destructor if it has one.
+  | destroy(Local, Int)
   | finish(Outcome)
 
 pub type Effect =

@@ -5,7 +5,8 @@ part machine/cancellation, machine/conditions, machine/joins, machine/locks, mac
 import ./board { Board }
 import ./events { Action, Delivery, Effect, Event, Outcome, Status, Wakeup }
 import ./lifecycle { Lifecycle }
-import ./script { Condition, Lock, Pool, Script, Step, Thread }
+import ./locals { Locals }
+import ./script { Condition, Local, Lock, Pool, Script, Step, Thread }
 
 // One run of a script. A copy of a machine goes on by itself, so a run can be forked at any turn.
 pub type Machine {
@@ -13,6 +14,7 @@ pub type Machine {
   board: Board,
   steps_begun: SideTable<Thread, Size>,
   lifecycles: SideTable<Thread, Lifecycle>,
+  locals: Locals,
   owners: SideTable<Lock, Thread?>,
   available_units: SideTable<Pool, Size>,
   held_units: Map<(Thread, Pool), Size> = Map(),
@@ -24,6 +26,7 @@ pub fn Machine.new(take script: Script) -> Machine {
     board: Board(frozen),
     steps_begun: SideTable.filled(frozen.threads, 0),
     lifecycles: SideTable.filled(frozen.threads, Lifecycle()),
+    locals: Locals(frozen.threads.size),
     owners: SideTable.filled(frozen.locks, none),
     available_units: SideTable.filled_by(frozen.pools, pool => Size(pool.units)),
     script: frozen,
@@ -36,6 +39,8 @@ pub fn Machine.status(self, thread: Thread) -> Status { @board.status(thread) }
 pub fn Machine.outcome(self, thread: Thread) -> Outcome? { @lifecycles[thread].outcome }
 
 pub fn Machine.owner(self, lock: Lock) -> Thread? { @owners[lock] }
+
+pub fn Machine.local(self, thread: Thread, local: Local) -> Int? { @locals.get(thread, local) }
 
 // Gives a turn to the next thread, or returns none if all are finished or asleep.
 pub fn Machine.next(edit self) -> ignorable Event? { @step(try @board.first(:ready)) }
@@ -124,6 +129,8 @@ fn Machine.perform(edit self, thread: Thread, step: Step) -> Effect {
     :dismiss_cleanup => if @lifecycles[thread].pop_cleanup() is none {
       return :refused(:no_cleanup)
     }
+    :set_local(local, value) => @locals.set(thread, local, value)
+    :clear_local(local) => _ = @locals.remove(thread, local)
   }
 
   :done

@@ -5,6 +5,7 @@ pub type Thread = index of Script.threads
 pub type Lock = index of Script.locks
 pub type Condition = index of Script.conditions
 pub type Pool = index of Script.pools
+pub type Local = index of Script.locals
 
 pub type Step =
   // Does nothing. The number tells it apart in a trace.
@@ -43,6 +44,10 @@ pub type Step =
   | pop_cleanup
   // Withdraws the newest cleanup without running it.
   | dismiss_cleanup
+  // Sets this thread's own value of a local.
+  | set_local(Local, Int)
+  // Removes that value without running its destructor.
+  | clear_local(Local)
 
 // A step that's safe to take while unwinding. Its record is just a tag and a 32-bit operand.
 pub type Cleanup =
@@ -76,12 +81,14 @@ internal data ThreadEntry { name: Text, steps: List<Step> = [] }
 internal data LockEntry { name: Text }
 internal data ConditionEntry { name: Text, lock: Lock }
 internal data PoolEntry { name: Text, units: u32 }
+internal data LocalEntry { name: Text, destructor: Cleanup? }
 
 pub type Script {
   internal readonly threads: List<ThreadEntry> = [],
   internal readonly locks: List<LockEntry> = [],
   internal readonly conditions: List<ConditionEntry> = [],
   internal readonly pools: List<PoolEntry> = [],
+  internal readonly locals: List<LocalEntry> = [],
 }
 
 pub fn Script.new() -> Script { Script {} }
@@ -119,6 +126,15 @@ pub fn Script.add_pool(edit self, name: Str, units: u32 = 0) -> Pool {
   Pool(@pools.size - 1)
 }
 
+// Adds a thread-local value. After its cleanups, each thread that still has one runs the
+// destructor.
+pub fn Script.add_local(edit self, name: Str, destructor: Cleanup? = none) -> Local {
+  require if destructor is some(cleanup) { @has_handles_of(cleanup.step()) }
+
+  @locals.push(LocalEntry { name, destructor })
+  Local(@locals.size - 1)
+}
+
 fn Script.has_handles_of(self, step: Step) -> Bool {
   decreases Int(step is :push_cleanup(_))
 
@@ -126,6 +142,7 @@ fn Script.has_handles_of(self, step: Step) -> Bool {
     :work(_) | :test_cancel | :protect | :unprotect | :pop_cleanup | :dismiss_cleanup => true
     :push_cleanup(cleanup) => @has_handles_of(cleanup.step())
     :join(thread) | :cancel(thread) => Int(thread) < @threads.size
+    :set_local(local, _) | :clear_local(local) => Int(local) < @locals.size
     :lock(lock) | :unlock(lock) => Int(lock) < @locks.size
     :wait(condition) | :signal(condition) | :broadcast(condition) =>
       Int(condition) < @conditions.size

@@ -48,6 +48,7 @@ fn Machine.interrupt(edit self, thread: Thread) -> Thread? {
 // Takes one turn of a thread that has left its steps.
 fn Machine.unwind(edit self, thread: Thread, outcome: Outcome) -> (Action, Effect) {
   if @run_cleanup(thread) is some(turn) { return turn }
+  if @destroy_local(thread) is some(turn) { return turn }
   @board.move(thread, :finished)
   @wake_joiners(thread)
   (:finish(outcome), :done)
@@ -57,4 +58,10 @@ fn Machine.unwind(edit self, thread: Thread, outcome: Outcome) -> (Action, Effec
 fn Machine.run_cleanup(edit self, thread: Thread) -> (Action, Effect)? {
   cleanup = try @lifecycles[thread].pop_cleanup()
   (:cleanup(cleanup), @perform(thread, cleanup.step()))
+}
+
+fn Machine.destroy_local(edit self, thread: Thread) -> (Action, Effect)? {
+  (local, value) = try @locals.remove_newest(thread)
+  destructor = @script.locals[local].destructor else return (:destroy(local, value), :done)
+  (:destroy(local, value), @perform(thread, destructor.step()))
 }
