@@ -26,3 +26,6 @@ pub type Status = events.Status
 pub type Wakeup = events.Wakeup
 pub type Outcome = events.Outcome
 pub type Delivery = events.Delivery
+
+// Checking it.
+pub type Finding = machine.Finding

@@ -1,9 +1,14 @@
 // Runs a script's threads, one turn at a time.
 
-part machine/cancellation, machine/conditions, machine/joins, machine/locks, machine/pools
+part machine/cancellation
+part machine/conditions
+part machine/findings
+part machine/joins
+part machine/locks
+part machine/pools
 
 import ./board { Board }
-import ./events { Action, Delivery, Effect, Event, Outcome, Status, Wakeup }
+import ./events { Action, Delivery, Effect, Event, Misuse, Outcome, Status, Wakeup }
 import ./lifecycle { Lifecycle }
 import ./locals { Locals }
 import ./script { Condition, Local, Lock, Pool, Script, Step, Thread }
@@ -18,6 +23,7 @@ pub type Machine {
   owners: SideTable<Lock, Thread?>,
   available_units: SideTable<Pool, Size>,
   held_units: Map<(Thread, Pool), Size> = Map(),
+  refusals: List<Finding> = [],
 }
 
 pub fn Machine.new(take script: Script) -> Machine {
@@ -68,6 +74,7 @@ pub fn Machine.step(edit self, thread: Thread) -> ignorable Event? {
     (:resume, @resume(thread, status))
   }
 
+  if effect is :refused(misuse) { @refusals.push(:refused(thread, action, misuse)) }
   Event { thread, action, effect }
 }
 
@@ -75,9 +82,8 @@ pub fn Machine.step(edit self, thread: Thread) -> ignorable Event? {
 fn Machine.resume(edit self, thread: Thread, status: Status) -> Effect {
   match status {
     :woken(_, :cancel) | :interrupted => :canceled
-    :woken(_, _) => {
-      step = @script.threads[thread].steps[@steps_begun[thread] - 1]
-      if step is :wait_for(condition, pool) { @wait_for(thread, condition, pool) } else { :done }
+    :woken(condition, _) => {
+      if @awaited_pool(thread) is some(pool) { @wait_for(thread, condition, pool) } else { :done }
     }
     :granted(pool) => {
       @hold_unit(thread, pool)

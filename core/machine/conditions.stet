@@ -17,6 +17,12 @@ fn Machine.wait_for(edit self, thread: Thread, condition: Condition, pool: Pool)
   if @available(pool) > 0 { :done } else { @wait(thread, condition) }
 }
 
+// For a thread in a condition wait, returns the pool that it waits for, if any.
+fn Machine.awaited_pool(self, thread: Thread) -> Pool? {
+  step = @script.threads[thread].steps[@steps_begun[thread] - 1]
+  if step is :wait_for(_, pool) { pool } else { none }
+}
+
 // Wakes the thread that has waited longest, and returns it.
 fn Machine.signal(edit self, condition: Condition) -> Thread? {
   waiter = try @board.first(:condition(condition))
