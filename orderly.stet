@@ -18,6 +18,7 @@ pub type Local = script.Local
 
 // Running it.
 pub type Machine = machine.Machine
+pub type Schedule = machine.Schedule
 pub type Event = events.Event
 pub type Action = events.Action
 pub type Effect = events.Effect

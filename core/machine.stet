@@ -7,16 +7,25 @@ part machine/joins
 part machine/locks
 part machine/pools
 
+import random
 import ./board { Board }
 import ./events { Action, Delivery, Effect, Event, Misuse, Outcome, Status, Wakeup }
 import ./lifecycle { Lifecycle }
 import ./locals { Locals }
 import ./script { Condition, Local, Lock, Pool, Script, Step, Thread }
 
+// How a machine chooses among the threads that are ready.
+pub type Schedule =
+  // Each takes one turn, and goes to the back of the line.
+  | round_robin
+  // The same, but threads miss turns at random. A seed always gives the same run.
+  | seeded(Int)
+
 // One run of a script. A copy of a machine goes on by itself, so a run can be forked at any turn.
 pub type Machine {
   script: Frozen<Script>,
   board: Board,
+  rng: random.Rng?,
   steps_begun: SideTable<Thread, Size>,
   lifecycles: SideTable<Thread, Lifecycle>,
   locals: Locals,
@@ -26,10 +35,11 @@ pub type Machine {
   refusals: List<Finding> = [],
 }
 
-pub fn Machine.new(take script: Script) -> Machine {
+pub fn Machine.new(take script: Script, schedule: Schedule = :round_robin) -> Machine {
   frozen = Frozen.of(script)
   Machine {
     board: Board(frozen),
+    rng: if schedule is :seeded(seed) { random.new(seed) } else { none },
     steps_begun: SideTable.filled(frozen.threads, 0),
     lifecycles: SideTable.filled(frozen.threads, Lifecycle()),
     locals: Locals(frozen.threads.size),
@@ -49,7 +59,18 @@ pub fn Machine.owner(self, lock: Lock) -> Thread? { @owners[lock] }
 pub fn Machine.local(self, thread: Thread, local: Local) -> Int? { @locals.get(thread, local) }
 
 // Gives a turn to the next thread, or returns none if all are finished or asleep.
-pub fn Machine.next(edit self) -> ignorable Event? { @step(try @board.first(:ready)) }
+pub fn Machine.next(edit self) -> ignorable Event? {
+  if @board.first(:ready) is none { return none }
+
+  // Each thread that reaches the front has an even chance of being sent to the back.
+  skipped = if edit @rng is some(rng) { rng.next().trailing_zeros() } else { 0 }
+  for _ in 0..skipped {
+    thread = try @board.first(:ready)
+    @board.move(thread, @status(thread))
+  }
+
+  @step(try @board.first(:ready))
+}
 
 // Takes turns until all threads are finished or asleep.
 pub fn Machine.run(edit self) {

@@ -1,0 +1,54 @@
+import orderly { Event, Machine, Script, Step }
+import random
+
+test "a seed repeats its run, and seeds reach every interleaving" {
+  var script = Script()
+  for name in ["ann", "bo"] { _ = script.add_thread(name, [:work(1)]) }
+  var traces = List<List<Event>>()
+  for seed in 0..100 {
+    var machine = Machine(script, :seeded(seed)), twin = Machine(script, :seeded(seed))
+    events = machine.run_with_trace()
+    expect twin.run_with_trace() == events
+    traces.push_unique(events)
+  }
+
+  expect traces.size == 6
+}
+
+test "however careful readers are canceled, no lock is stranded and no letter is swallowed" {
+  for seed in 0..2000 {
+    var rng = random.new(seed), script = Script()
+    mailbox = script.add_lock("mailbox")
+    has_mail = script.add_condition("has_mail", mailbox)
+    letters = script.add_pool("letters")
+    var reading: List<Step> = [:acquire(letters), :consume(letters)]
+    if rng.chance(0.7) {
+      waiting: List<Step> = [
+        :lock(mailbox),
+        :push_cleanup(:unlock(mailbox)),
+        :wait_for(has_mail, letters),
+      ]
+      reading = waiting + reading
+    }
+
+    readers = List.filled_by(4, _ => script.add_thread("reader", reading))
+    for _ in 0..2 {
+      _ = script.add_thread("sender", [
+        :lock(mailbox),
+        :produce(letters),
+        :signal(has_mail),
+        :unlock(mailbox),
+      ])
+    }
+
+    var machine = Machine(script, :seeded(seed))
+    for _ in 0..2 {
+      for _ in 0..rng.below(20) { machine.next() }
+      machine.cancel(readers[rng.below(4)])
+    }
+
+    // At least two readers are left for the two letters. Any others go on waiting.
+    expect machine.run_and_audit().all(finding => finding is :stuck(_, :waiting(_) | :acquiring(_)))
+    expect readers.count(reader => machine.outcome(reader) == :completed) == 2
+  }
+}
