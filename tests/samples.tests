@@ -1,0 +1,71 @@
+// Random scripts. They have few locks and pools, so that threads meet, and are full of mistakes.
+
+import orderly { Cleanup, Condition, Local, Lock, Pool, Script, Step, Thread }
+import random { Rng }
+import ./model { Model, ModelThread, as_step }
+
+pub const thread_count = 5
+
+// Returns the same script in two forms. It has two each of locks, conditions, pools and locals.
+pub fn sample(edit rng: Rng) -> (Script, Model) {
+  model = Model {
+    threads: List.filled_by(thread_count, _ => ModelThread { steps: random_steps(edit rng) }),
+    condition_locks: [Lock(0), Lock(rng.below(2))],
+    units: [0, rng.below(3)],
+    destructors: [random_cleanup(edit rng), none],
+  }
+
+  var script = Script()
+  threads = model.threads.map(_ => script.add_thread("thread"))
+  for _ in 0..2 { _ = script.add_lock("lock") }
+  for lock in model.condition_locks { _ = script.add_condition("condition", lock) }
+  for units in model.units { _ = script.add_pool("pool", u32(units)) }
+  for destructor in model.destructors { _ = script.add_local("local", destructor) }
+  for id, thread in threads { script.add_steps(thread, model.threads[id].steps) }
+  (script, model)
+}
+
+fn random_steps(edit rng: Rng) -> List<Step> {
+  var steps = List<Step>()
+  for _ in 0..rng.below(8) { steps.append(random_phrase(edit rng)) }
+  steps
+}
+
+fn random_phrase(edit rng: Rng) -> List<Step> {
+  lock = Lock(usually_zero(edit rng))
+  condition = Condition(usually_zero(edit rng))
+  pool = Pool(usually_zero(edit rng))
+  match rng.below(20) {
+    0..=2 => [:lock(lock), :push_cleanup(:unlock(lock)), :wait(condition), :pop_cleanup]
+    3 | 4 => [:lock(lock), :push_cleanup(:unlock(lock)), :wait_for(condition, pool), :pop_cleanup]
+    5 | 6 => [:lock(lock), :produce(pool), :signal(condition), :unlock(lock)]
+    7 | 8 => [:acquire(pool)]
+    9 => [:test_cancel]
+    10 => [:protect]
+    11 => [:unprotect]
+    12 => [:pop_cleanup]
+    13 => [:dismiss_cleanup]
+    14 => [:set_local(Local(rng.below(2)), rng.below(100))]
+    15 => [:clear_local(Local(rng.below(2)))]
+    16 => [:push_cleanup(random_cleanup(edit rng))]
+    else => [as_step(random_cleanup(edit rng))]
+  }
+}
+
+fn random_cleanup(edit rng: Rng) -> Cleanup {
+  index = usually_zero(edit rng)
+  match rng.below(10) {
+    0 => :lock(Lock(index))
+    1 => :unlock(Lock(index))
+    2 => :signal(Condition(index))
+    3 => :broadcast(Condition(index))
+    4 => :produce(Pool(index))
+    5 => :release(Pool(index))
+    6 => :consume(Pool(index))
+    7 => :join(Thread(rng.below(thread_count)))
+    8 => :cancel(Thread(rng.below(thread_count)))
+    else => :work(u32(rng.below(100)))
+  }
+}
+
+fn usually_zero(edit rng: Rng) -> Int { Int(rng.chance(0.2)) }
