@@ -4,6 +4,7 @@ pub module
 
 import ./core/events
 import ./core/machine
+import ./core/rehearsal
 import ./core/script
 
 // Writing a script.
@@ -30,3 +31,5 @@ pub type Delivery = events.Delivery
 
 // Checking it.
 pub type Finding = machine.Finding
+pub type Rehearsal = rehearsal.Rehearsal
+pub type Trial = rehearsal.Trial

@@ -26,13 +26,15 @@ pub type Machine {
   script: Frozen<Script>,
   board: Board,
   rng: random.Rng?,
-  steps_begun: SideTable<Thread, Size>,
+  positions: SideTable<Thread, Size>,
   lifecycles: SideTable<Thread, Lifecycle>,
   locals: Locals,
   owners: SideTable<Lock, Thread?>,
   available_units: SideTable<Pool, Size>,
   held_units: Map<(Thread, Pool), Size> = Map(),
   refusals: List<Finding> = [],
+  // How many turns the threads have taken in all.
+  pub readonly turns: Size = 0,
 }
 
 pub fn Machine.new(take script: Script, schedule: Schedule = :round_robin) -> Machine {
@@ -40,7 +42,7 @@ pub fn Machine.new(take script: Script, schedule: Schedule = :round_robin) -> Ma
   Machine {
     board: Board(frozen),
     rng: if schedule is :seeded(seed) { random.new(seed) } else { none },
-    steps_begun: SideTable.filled(frozen.threads, 0),
+    positions: SideTable.filled(frozen.threads, 0),
     lifecycles: SideTable.filled(frozen.threads, Lifecycle()),
     locals: Locals(frozen.threads.size),
     owners: SideTable.filled(frozen.locks, none),
@@ -50,6 +52,9 @@ pub fn Machine.new(take script: Script, schedule: Schedule = :round_robin) -> Ma
 }
 
 pub fn Machine.status(self, thread: Thread) -> Status { @board.status(thread) }
+
+// Returns how many of its steps a thread has begun, including one that it sleeps in.
+pub fn Machine.steps_begun(self, thread: Thread) -> Size { @positions[thread] }
 
 // Returns how a thread ends, or none if it hasn't started to unwind.
 pub fn Machine.outcome(self, thread: Thread) -> Outcome? { @lifecycles[thread].outcome }
@@ -88,6 +93,7 @@ pub fn Machine.run_with_trace(edit self) -> List<Event> {
 pub fn Machine.step(edit self, thread: Thread) -> ignorable Event? {
   status = @status(thread)
   if not status.is_ready() { return none }
+  @turns += 1
   @board.move(thread, :running)
   (action, effect) = if status is :running {
     @advance(thread)
@@ -123,12 +129,12 @@ fn Machine.resume(edit self, thread: Thread, status: Status) -> Effect {
 
 fn Machine.advance(edit self, thread: Thread) -> (Action, Effect) {
   if @outcome(thread) is some(outcome) { return @unwind(thread, outcome) }
-  step = @script.threads[thread].steps.get(@steps_begun[thread]) else {
+  step = @script.threads[thread].steps.get(@positions[thread]) else {
     @lifecycles[thread].complete()
     return @unwind(thread, :completed)
   }
 
-  @steps_begun[thread] += 1
+  @positions[thread] += 1
   if step is :pop_cleanup and @run_cleanup(thread) is some(turn) { return turn }
   (:step(step), @perform(thread, step))
 }

@@ -1,6 +1,6 @@
-import orderly { Local, Lock, Machine, Pool, Thread }
+import orderly { Finding, Local, Lock, Machine, Pool, Thread }
 import random
-import ./model { Model }
+import ./model { Model, ModelThread }
 import ./samples { sample, thread_count }
 
 // Gives the same random turns and requests to a machine and to the model.
@@ -41,3 +41,32 @@ test "the machine agrees with the model on 2,000 scripts" {
 }
 
 test "the machine agrees with the model on any script" (seed: Int) { compare_one_run(seed) }
+
+test "a run ends only when nobody can move, and its audit lists what the model has left" {
+  for seed in 0..1000 {
+    var rng = random.new(seed)
+    (script, start) = sample(edit rng)
+    var machine = Machine(script, :seeded(seed)), model = start
+    for event in machine.run_with_trace() { expect model.step(Int(event.thread)) == event }
+    findings = machine.run_and_audit()
+    for id in 0..thread_count {
+      expect model.step(id) is none
+      expect_listed(findings, Thread(id), model.threads[id])
+    }
+  }
+}
+
+fn expect_listed(findings: [Finding], thread: Thread, left: ModelThread) {
+  var locks = List<Lock>(), units = List<Pool>(), sleeps = 0
+  for finding in findings {
+    match finding {
+      :lock_held(owner, lock) => if owner == thread { locks.push(lock) }
+      :units_held(owner, pool, count) => if owner == thread { units.grow_by(count, pool) }
+      :stuck(sleeper, _) | :missed_wakeup(sleeper, _, _) => if sleeper == thread { sleeps += 1 }
+      :refused(_, _, _) => {}
+    }
+  }
+
+  expect locks == left.locks.sorted() and units == left.units.sorted()
+  expect sleeps == Int(not left.is_finished)
+}

@@ -1,0 +1,74 @@
+// Cancels one thread at each moment of a run, and collects what each cancellation leaves behind.
+
+import ./events { Outcome, Status }
+import ./machine { Finding, Machine, Schedule }
+import ./script { Script, Thread }
+
+pub data Rehearsal {
+  target: Thread,
+  // What the script leaves behind without the rehearsal's request.
+  baseline: List<Finding>,
+  // In order of their turns. One that would differ from the last only in its turn is left out.
+  trials: List<Trial>,
+}
+
+// A run in which the target was asked to stop.
+pub data Trial {
+  // How many turns the machine had taken when the request came, and where the target was then.
+  turn: Size,
+  steps_begun: Size,
+  status: Status,
+  // This is none if the target got stuck before it could unwind.
+  outcome: Outcome?,
+  findings: List<Finding>,
+}
+
+pub fn Rehearsal.is_clean(self) -> Bool {
+  @baseline.is_empty() and @trials.all(trial => trial.findings.is_empty())
+}
+
+// Tries a request before each turn of the run, until the target starts to unwind. That covers each
+// step that it reaches, and each stage of each of its waits.
+pub fn Rehearsal.new(
+  script: Script,
+  target: Thread,
+  schedule: Schedule = :round_robin,
+) -> Rehearsal {
+  var machine = Machine(script, schedule), trials = List<Trial>()
+  var ending = end_with_request(machine, target)
+  while machine.outcome(target) is none {
+    if machine.turns > ending.same_until { ending = end_with_request(machine, target) }
+    trial = Trial {
+      turn: machine.turns,
+      steps_begun: machine.steps_begun(target),
+      status: machine.status(target),
+      outcome: ending.outcome,
+      findings: ending.findings,
+    }
+
+    if not (trials.last() is some(last) and trial.repeats(last)) { trials.push(trial) }
+    if machine.next() is none { break }
+  }
+
+  Rehearsal { target, baseline: machine.run_and_audit(), trials }
+}
+
+fn Trial.repeats(self, other: Trial) -> Bool {
+  (@steps_begun, @status, @outcome) == (other.steps_begun, other.status, other.outcome)
+    and @findings == other.findings
+}
+
+// A pending request changes nothing until it's acted on, so a request at any later turn up to
+// `same_until` ends in the same way, and needs no run of its own.
+type Ending { outcome: Outcome?, findings: List<Finding>, same_until: Size }
+
+fn end_with_request(take machine: Machine, target: Thread) -> Ending {
+  var same_until = machine.turns
+  machine.cancel(target)
+  while machine.next() is not none and machine.outcome(target) is none {
+    same_until = machine.turns
+  }
+
+  findings = machine.run_and_audit()
+  Ending { outcome: machine.outcome(target), findings, same_until }
+}

@@ -1,0 +1,81 @@
+import orderly { Machine, Rehearsal, Schedule, Script, Thread, Trial }
+import random
+import ./samples { sample }
+
+test "a rehearsal finds the steps at which a buffer would leak" {
+  var script = Script()
+  buffers = script.add_pool("buffers", 1)
+  ann = script.add_thread("ann", [
+    :test_cancel,
+    :acquire(buffers),
+    :test_cancel,
+    :push_cleanup(:release(buffers)),
+    :test_cancel,
+  ])
+
+  rehearsal = Rehearsal(script, ann)
+  expect rehearsal.baseline == [] and not rehearsal.is_clean()
+  expect rehearsal.trials.map(trial => trial.steps_begun) == [0, 1, 2, 3, 4, 5]
+  expect rehearsal.trials.map(trial => trial.findings.size) == [0, 1, 1, 0, 0, 0]
+  expect rehearsal.trials[1].findings == [:units_held(ann, buffers, 1)]
+  expect rehearsal.trials[4..].map(trial => trial.outcome) == [:canceled, :completed]
+}
+
+test "a protected section makes the same steps safe" {
+  var script = Script()
+  buffers = script.add_pool("buffers", 1)
+  ann = script.add_thread("ann", [:protect, :acquire(buffers), :test_cancel])
+  script.add_steps(ann, [:push_cleanup(:release(buffers)), :unprotect, :test_cancel])
+  expect Rehearsal(script, ann).is_clean()
+}
+
+test "a rehearsal tries each stage of a condition wait" {
+  var script = Script()
+  door = script.add_lock("door")
+  bell = script.add_condition("bell", door)
+  ann = script.add_thread("ann", [:lock(door), :wait(bell), :unlock(door)])
+  _ = script.add_thread("ringer", [:lock(door), :signal(bell), :unlock(door)])
+  stages = Rehearsal(script, ann).trials.filter(trial => trial.steps_begun == 2)
+  expect stages.map(trial => trial.status)
+    == [:waiting(bell), :relocking(bell, :signal), :woken(bell, :signal), :running]
+  expect stages.map(trial => trial.findings.has(:lock_held(ann, door))) == [true, true, true, false]
+}
+
+test "a request that can never be acted on is reported" {
+  var script = Script()
+  jobs = script.add_pool("jobs")
+  ann = script.add_thread("ann", [:protect, :acquire(jobs)])
+  trials = Rehearsal(script, ann).trials
+  expect trials.size == 3
+  for trial in trials {
+    expect trial.outcome is none and trial.findings == [:stuck(ann, :acquiring(jobs))]
+  }
+}
+
+// Starts a new machine for every turn, with no forks and no shortcuts.
+fn plain_trials(script: Script, target: Thread, schedule: Schedule) -> List<Trial> {
+  var trials = List<Trial>(), undisturbed = Machine(script, schedule)
+  for turn in 0..=undisturbed.run_with_trace().size {
+    var machine = Machine(script, schedule)
+    for _ in 0..turn { machine.next() }
+    (steps_begun, status) = (machine.steps_begun(target), machine.status(target))
+    if machine.cancel(target) == :too_late { break }
+    findings = machine.run_and_audit()
+    trials.push(Trial { turn, steps_begun, status, outcome: machine.outcome(target), findings })
+  }
+
+  trials.dedup_by(trial => Trial { ..trial, turn: 0 })
+  trials
+}
+
+test "a rehearsal agrees with canceling a new run at every turn" {
+  for seed in 0..500 {
+    var rng = random.new(seed)
+    (script, _) = sample(edit rng)
+    schedule = if seed % 2 == 0 { Schedule.round_robin } else { Schedule.seeded(seed) }
+    var undisturbed = Machine(script, schedule)
+    rehearsal = Rehearsal(script, Thread(0), schedule)
+    expect rehearsal.trials == plain_trials(script, Thread(0), schedule)
+    expect rehearsal.baseline == undisturbed.run_and_audit()
+  }
+}
