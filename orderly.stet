@@ -4,6 +4,7 @@ pub module
 
 import ./core/events
 import ./core/machine
+import ./core/narrator
 import ./core/rehearsal
 import ./core/script
 
@@ -33,3 +34,4 @@ pub type Delivery = events.Delivery
 pub type Finding = machine.Finding
 pub type Rehearsal = rehearsal.Rehearsal
 pub type Trial = rehearsal.Trial
+pub type Narrator = narrator.Narrator

@@ -102,8 +102,7 @@ pub fn Script.add_thread(edit self, name: Str, steps: [Step] = []) -> Thread {
 
 // Appends steps to a thread, which lets them name a thread that was added after it.
 pub fn Script.add_steps(edit self, thread: Thread, steps: [Step]) {
-  require steps.all(step => @has_handles_of(step))
-
+  if not steps.all(step => @has_handles_of(step)) { panic("a step has another script's handle") }
   @threads[thread].steps.extend(steps)
 }
 

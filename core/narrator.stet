@@ -1,0 +1,115 @@
+// Puts events, findings and rehearsals into words, with the names that a script gave its handles.
+
+import ./events { Action, Effect, Event, Misuse, Status }
+import ./machine { Finding }
+import ./rehearsal { Rehearsal, Trial }
+import ./script { Script, Step, Thread }
+
+pub type Narrator { script: read Script }
+
+pub fn Narrator.new(script: Script) -> Narrator { Narrator { script } }
+
+// Returns a line for the baseline and for each trial, with their findings indented below them.
+pub fn Narrator.rehearsal(self, rehearsal: Rehearsal) -> Text {
+  var text = @section("With no request", rehearsal.baseline)
+  for trial in rehearsal.trials {
+    heading = "Cancel {rehearsal.target.name} {@moment(rehearsal.target, trial)}"
+    text.add("\n{@section(heading, trial.findings)}")
+  }
+
+  text
+}
+
+fn Narrator.section(self, heading: Str, findings: [Finding]) -> Text {
+  if findings.is_empty() { return "{heading}: clean" }
+  "{heading}:" + findings.map(finding => "\n  {@finding(finding)}").join("")
+}
+
+// Steps are numbered from 1.
+fn Narrator.moment(self, target: Thread, trial: Trial) -> Text {
+  number = trial.steps_begun
+  if number == 0 { return "before it starts" }
+  step = "step {number}, {@step(target.steps[number - 1])}"
+  if trial.status is :running { "after {step}" } else { "in {step}, {@status(trial.status)}" }
+}
+
+pub fn Narrator.finding(self, finding: Finding) -> Text {
+  match finding {
+    :lock_held(thread, lock) => "{thread.name} still holds {lock.name}"
+    :units_held(thread, pool, count) => "{thread.name} still holds {count} of {pool.name}"
+    :stuck(thread, status) => "{thread.name} is stuck {@status(status)}"
+    :missed_wakeup(thread, condition, pool) =>
+      "{thread.name} is waiting on {condition.name} although {pool.name} isn't empty"
+    :refused(thread, action, misuse) => @event(Event { thread, action, effect: :refused(misuse) })
+  }
+}
+
+pub fn Narrator.event(self, event: Event) -> Text {
+  "{event.thread.name}: {@action(event.action)}{effect_suffix(event.effect)}"
+}
+
+fn Narrator.action(self, action: Action) -> Text {
+  match action {
+    :step(step) => @step(step)
+    :resume => "resume"
+    :cleanup(cleanup) => "cleanup {@step(cleanup.step())}"
+    :destroy(local, value) => "destroy {local.name} = {value}"
+    :finish(outcome) => "finish as {outcome}"
+  }
+}
+
+fn effect_suffix(effect: Effect) -> Text {
+  match effect {
+    :done => ""
+    :slept => ", sleeps"
+    :joined(outcome) => ", finds it {outcome}"
+    :canceled => ", is canceled"
+    :refused(misuse) => ", refused because {reason(misuse)}"
+  }
+}
+
+table reason(misuse: Misuse) -> Str {
+  :lock_already_held => "it already holds the lock"
+  :lock_not_held     => "it doesn't hold the lock"
+  :unit_not_held     => "it holds none"
+  :no_open_section   => "no protected section is open"
+  :no_cleanup        => "no cleanup is registered"
+  :joins_itself      => "it would wait for itself"
+}
+
+fn Narrator.status(self, status: Status) -> Text {
+  match status {
+    :running | :interrupted | :finished => "{status}"
+    :locking(lock) => "waiting to lock {lock.name}"
+    :waiting(condition) => "waiting on {condition.name}"
+    :relocking(condition, wakeup) => "waiting to regain {condition.lock.name} after a {wakeup}"
+    :woken(_, wakeup) => "woken by a {wakeup}"
+    :acquiring(pool) => "waiting to acquire {pool.name}"
+    :granted(pool) => "woken for one of {pool.name}"
+    :joining(thread) => "waiting to join {thread.name}"
+    :joined(thread) => "woken by the end of {thread.name}"
+  }
+}
+
+fn Narrator.step(self, step: Step) -> Text {
+  decreases Int(step is :push_cleanup(_))
+
+  match step {
+    :test_cancel | :protect | :unprotect | :pop_cleanup | :dismiss_cleanup | :work(_) => "{step}"
+    :lock(lock) => "lock({lock.name})"
+    :unlock(lock) => "unlock({lock.name})"
+    :wait(condition) => "wait({condition.name})"
+    :wait_for(condition, pool) => "wait_for({condition.name}, {pool.name})"
+    :signal(condition) => "signal({condition.name})"
+    :broadcast(condition) => "broadcast({condition.name})"
+    :produce(pool) => "produce({pool.name})"
+    :acquire(pool) => "acquire({pool.name})"
+    :release(pool) => "release({pool.name})"
+    :consume(pool) => "consume({pool.name})"
+    :join(thread) => "join({thread.name})"
+    :cancel(thread) => "cancel({thread.name})"
+    :push_cleanup(cleanup) => "push_cleanup({@step(cleanup.step())})"
+    :set_local(local, value) => "set_local({local.name}, {value})"
+    :clear_local(local) => "clear_local({local.name})"
+  }
+}

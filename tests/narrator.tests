@@ -1,0 +1,24 @@
+import orderly { Machine, Narrator, Script }
+
+test "events and findings are told with the script's names" {
+  var script = Script()
+  jobs = script.add_pool("jobs")
+  id = script.add_local("id")
+  ann = script.add_thread("ann", [:set_local(id, -7), :release(jobs)])
+  _ = script.add_thread("bo", [:push_cleanup(:work(3)), :join(ann), :acquire(jobs)])
+  narrator = Narrator(script)
+  var machine = Machine(script)
+  expect machine.run_with_trace().map(event => narrator.event(event)) == [
+    "ann: set_local(id, -7)",
+    "bo: push_cleanup(work(3))",
+    "ann: release(jobs), refused because it holds none",
+    "bo: join(ann), sleeps",
+    "ann: destroy id = -7",
+    "ann: finish as completed",
+    "bo: resume, finds it completed",
+    "bo: acquire(jobs), sleeps",
+  ]
+
+  expect machine.run_and_audit().map(finding => narrator.finding(finding))
+    == ["bo is stuck waiting to acquire jobs", "ann: release(jobs), refused because it holds none"]
+}
