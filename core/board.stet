@@ -8,20 +8,25 @@ pub type Queue = ready | lock(Lock) | condition(Condition) | pool(Pool) | join(T
 
 // The number of the first queue of each kind. The ready queue is 0.
 type Numbering { locks: Int, conditions: Int, pools: Int, joins: Int, count: Int }
+  where 0 < locks <= conditions <= pools <= joins <= count
 
 pub type Board {
-  statuses: List<Status>,
+  internal readonly statuses: List<Status>,
   queues: Queues,
   numbering: Numbering,
-  script: Frozen<Script>,
+  internal readonly script: Frozen<Script>,
 }
+  claim @queues.member_count == @statuses.size
+  claim every index, status in @statuses { @is_queued_for(index, status) }
 
 // Every thread starts out ready, in the script's order.
 pub fn Board.new(script: Frozen<Script>) -> Board {
+  claim identical(result.script, script)
+
   thread_count = script.threads.size
   numbering = Numbering(script)
   var board = Board {
-    statuses: List.filled(thread_count, Status.running),
+    statuses: List.filled(thread_count, Status.finished),
     queues: Queues(thread_count, numbering.count),
     numbering,
     script,
@@ -35,13 +40,23 @@ pub fn Board.status(self, thread: Thread) -> Status { @statuses[Int(thread)] }
 
 // Returns the thread that has been in the queue longest.
 pub fn Board.first(self, queue: Queue) -> Thread? {
+  claim if result is some(first) {
+    Int(first) < @statuses.size and queue_for(@script, @status(first)) == queue
+  }
+
+  claim if result is none {
+    every status in @statuses { queue_for(@script, status) != queue }
+  }
+
   Thread(try @queues.first(@numbering.of_queue(queue)))
 }
 
 // Gives a thread a status, and puts it at the back of that status's queue.
 pub fn Board.move(edit self, thread: Thread, status: Status) {
+  claim @statuses == (old @statuses).with_item_at(Int(thread), status)
+
   @statuses[Int(thread)] = status
-  if @queue_for(status) is some(queue) {
+  if queue_for(@script, status) is some(queue) {
     @queues.move_to_back(u32(thread), @numbering.of_queue(queue))
   } else {
     @queues.remove(u32(thread))
@@ -50,17 +65,17 @@ pub fn Board.move(edit self, thread: Thread, status: Status) {
 
 // Gives a thread another status that has the same queue, in which it keeps its place.
 pub fn Board.relabel(edit self, thread: Thread, status: Status) {
-  require @queue_for(status) == @queue_for(@status(thread))
+  require queue_for(@script, status) == queue_for(@script, @status(thread))
 
   @statuses[Int(thread)] = status
 }
 
-fn Board.queue_for(self, status: Status) -> Queue? {
+fn queue_for(script: Script, status: Status) -> Queue? {
   match status {
     :running | :woken(_, _) | :granted(_) | :joined(_) | :interrupted => :ready
     :locking(lock) => :lock(lock)
     :waiting(condition) => :condition(condition)
-    :relocking(condition, _) => :lock(@script.conditions[condition].lock)
+    :relocking(condition, _) => :lock(script.conditions[condition].lock)
     :acquiring(pool) => :pool(pool)
     :joining(target) => :join(target)
     :finished => none
@@ -76,11 +91,43 @@ fn Numbering.new(script: Script) -> Numbering {
 }
 
 fn Numbering.of_queue(self, queue: Queue) -> Int {
+  claim @names(result, queue)
+
   match queue {
     :ready => 0
-    :lock(lock) => @locks + Int(lock)
-    :condition(condition) => @conditions + Int(condition)
-    :pool(pool) => @pools + Int(pool)
-    :join(target) => @joins + Int(target)
+    :lock(lock) => number_within(@locks, @conditions, Int(lock))
+    :condition(condition) => number_within(@conditions, @pools, Int(condition))
+    :pool(pool) => number_within(@pools, @joins, Int(pool))
+    :join(target) => number_within(@joins, @count, Int(target))
+  }
+}
+
+fn number_within(start: Int, end: Int, index: Int) -> Int {
+  require index < end - start
+
+  start + index
+}
+
+// Whether a number stands for a queue. No number stands for two.
+spec fn Numbering.names(self, number: Int, queue: Queue) -> Bool {
+  match queue {
+    :ready => number == 0
+    :lock(lock) => @locks + Int(lock) == number and number < @conditions
+    :condition(condition) => @conditions + Int(condition) == number and number < @pools
+    :pool(pool) => @pools + Int(pool) == number and number < @joins
+    :join(target) => @joins + Int(target) == number
+  }
+}
+
+spec fn Board.is_queued_for(self, index: Int, status: Status) -> Bool {
+  if status is :relocking(condition, _) and Int(condition) >= @script.conditions.size {
+    return false
+  }
+
+  number = @queues.queue_of(index)
+  if queue_for(@script, status) is some(queue) {
+    @numbering.names(number, queue)
+  } else {
+    number < 0
   }
 }
