@@ -26,7 +26,6 @@ pub type Machine {
   script: Frozen<Script>,
   board: Board,
   rng: random.Rng?,
-  positions: SideTable<Thread, Size>,
   lifecycles: SideTable<Thread, Lifecycle>,
   locals: Locals,
   owners: SideTable<Lock, Thread?>,
@@ -42,7 +41,6 @@ pub fn Machine.new(take script: Script, schedule: Schedule = :round_robin) -> Ma
   Machine {
     board: Board(frozen),
     rng: if schedule is :seeded(seed) { random.new(seed) } else { none },
-    positions: SideTable.filled(frozen.threads, 0),
     lifecycles: SideTable.filled(frozen.threads, Lifecycle()),
     locals: Locals(frozen.threads.size),
     owners: SideTable.filled(frozen.locks, none),
@@ -54,7 +52,7 @@ pub fn Machine.new(take script: Script, schedule: Schedule = :round_robin) -> Ma
 pub fn Machine.status(self, thread: Thread) -> Status { @board.status(thread) }
 
 // Returns how many of its steps a thread has begun, including one that it sleeps in.
-pub fn Machine.steps_begun(self, thread: Thread) -> Size { @positions[thread] }
+pub fn Machine.steps_begun(self, thread: Thread) -> Size { @lifecycles[thread].steps_begun }
 
 // Returns how a thread ends, or none if it hasn't started to unwind.
 pub fn Machine.outcome(self, thread: Thread) -> Outcome? { @lifecycles[thread].outcome }
@@ -129,12 +127,12 @@ fn Machine.resume(edit self, thread: Thread, status: Status) -> Effect {
 
 fn Machine.advance(edit self, thread: Thread) -> (Action, Effect) {
   if @outcome(thread) is some(outcome) { return @unwind(thread, outcome) }
-  step = @script.threads[thread].steps.get(@positions[thread]) else {
+  step = @script.threads[thread].steps.get(@steps_begun(thread)) else {
     @lifecycles[thread].complete()
     return @unwind(thread, :completed)
   }
 
-  @positions[thread] += 1
+  @lifecycles[thread].begin_step()
   if step is :pop_cleanup and @run_cleanup(thread) is some(turn) { return turn }
   (:step(step), @perform(thread, step))
 }
@@ -159,7 +157,7 @@ fn Machine.perform(edit self, thread: Thread, step: Step) -> Effect {
     :unprotect => if not @lifecycles[thread].close_section() { return :refused(:no_open_section) }
     :push_cleanup(cleanup) => @lifecycles[thread].push_cleanup(cleanup)
     :pop_cleanup => return :refused(:no_cleanup)  // If there were one, `advance` would have run it.
-    :dismiss_cleanup => if @lifecycles[thread].pop_cleanup() is none {
+    :dismiss_cleanup => if not @lifecycles[thread].dismiss_cleanup() {
       return :refused(:no_cleanup)
     }
     :set_local(local, value) => @locals.set(thread, local, value)

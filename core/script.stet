@@ -49,7 +49,8 @@ pub type Step =
   // Removes that value without running its destructor.
   | clear_local(Local)
 
-// A step that's safe to take while unwinding. Its record is just a tag and a 32-bit operand.
+// A step that can be registered for later, and is then never canceled. Its record is just a tag and
+// a 32-bit operand.
 pub type Cleanup =
   | work(u32)
   | lock(Lock)

@@ -52,3 +52,17 @@ test "a thread can't join itself" {
   var machine = Machine(script)
   expect machine.next()?.effect == :refused(:joins_itself)
 }
+
+test "a request can't cut short a join that runs as a popped cleanup" {
+  var script = Script()
+  helper = script.add_thread("helper")
+  boss = script.add_thread("boss", [:push_cleanup(:join(helper)), :pop_cleanup, :test_cancel])
+  var machine = Machine(script)
+  for _ in 0..each(0..=2) { machine.step(boss) }
+  expect machine.cancel(boss) == :pending
+  run_alone(edit machine, boss)
+  expect machine.status(boss) == :joining(helper)
+  machine.step(helper)
+  expect machine.cancel(boss) == :pending
+  expect effects(run_alone(edit machine, boss)) == [:joined(:completed), :canceled, :done]
+}

@@ -16,6 +16,7 @@ pub data ModelThread {
   // Whether it was given a signal or a unit that nobody else got.
   has_wakeup: Bool = false,
   sections: Int = 0,
+  is_in_cleanup: Bool = false,
   is_asked: Bool = false,
   is_interrupted: Bool = false,
   outcome: Outcome? = none,
@@ -63,6 +64,7 @@ fn Model.turn(edit self, id: Int) -> (Action, Effect) {
   if @threads[id].inside.take() is some(step) { return (:resume, @resume(id, step)) }
   if @threads[id].outcome is none and not @threads[id].steps.is_empty() {
     step = @threads[id].steps.remove(0)
+    @threads[id].is_in_cleanup = step == :pop_cleanup
     if step != :pop_cleanup or @threads[id].cleanups.is_empty() {
       return (:step(step), @perform(id, step))
     }
@@ -165,7 +167,8 @@ fn Model.perform(edit self, id: Int, step: Step) -> Effect {
 // Cancels the thread if it has been asked to stop and is free to.
 fn Model.stops(edit self, id: Int) -> Bool {
   edit thread = @threads[id]
-  stops = thread.is_asked and thread.sections == 0 and thread.outcome is none
+  stops =
+    thread.is_asked and thread.sections == 0 and not thread.is_in_cleanup and thread.outcome is none
   if stops { thread.outcome = :canceled }
   stops
 }

@@ -56,7 +56,7 @@ fn Machine.unwind(edit self, thread: Thread, outcome: Outcome) -> (Action, Effec
 
 // The record is removed first, so a cleanup that sleeps or is refused can't run a second time.
 fn Machine.run_cleanup(edit self, thread: Thread) -> (Action, Effect)? {
-  cleanup = try @lifecycles[thread].pop_cleanup()
+  cleanup = try @lifecycles[thread].begin_cleanup()
   (:cleanup(cleanup), @perform(thread, cleanup.step()))
 }
 

@@ -19,7 +19,7 @@ fn Machine.wait_for(edit self, thread: Thread, condition: Condition, pool: Pool)
 
 // For a thread in a condition wait, returns the pool that it waits for, if any.
 fn Machine.awaited_pool(self, thread: Thread) -> Pool? {
-  step = @script.threads[thread].steps[@positions[thread] - 1]
+  step = @script.threads[thread].steps[@steps_begun(thread) - 1]
   if step is :wait_for(_, pool) { pool } else { none }
 }
 
