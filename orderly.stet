@@ -1,4 +1,8 @@
-// Runs scripted threads, and cancels them in good order.
+// Runs scripted threads, cancels them at safe points, runs their cleanups in reverse order, and
+// passes on any wakeup that they can no longer use.
+//
+// Describe the threads in a Script. A Machine runs it, and takes requests between any two turns. A
+// Rehearsal cancels one thread at each of its steps, and lists what was left held.
 
 pub module
 

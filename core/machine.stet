@@ -6,13 +6,14 @@ part machine/findings
 part machine/joins
 part machine/locks
 part machine/pools
+part machine/rules
 
 import random
 import ./board { Board }
 import ./events { Action, Delivery, Effect, Event, Misuse, Outcome, Status, Wakeup }
 import ./lifecycle { Lifecycle }
 import ./locals { Locals }
-import ./script { Condition, Local, Lock, Pool, Script, Step, Thread }
+import ./script { Cleanup, Condition, Local, Lock, Pool, Script, Step, Thread }
 
 // How a machine chooses among the threads that are ready.
 pub type Schedule =
@@ -35,6 +36,7 @@ pub type Machine {
   // How many turns the threads have taken in all.
   pub readonly turns: Size = 0,
 }
+  claim identical(@board.script, @script)
 
 pub fn Machine.new(take script: Script, schedule: Schedule = :round_robin) -> Machine {
   frozen = Frozen.of(script)
@@ -89,6 +91,18 @@ pub fn Machine.run_with_trace(edit self) -> List<Event> {
 
 // Gives a turn to a thread of the caller's choice, or returns none if it's finished or asleep.
 pub fn Machine.step(edit self, thread: Thread) -> ignorable Event? {
+  spec was = (old self).status(thread)
+
+  claim (result is not none) == was.is_ready()
+  claim if result is none { identical(self, old self) }
+  claim @spares_all_but(old self, thread)
+  claim if result is some(event) { @shows_turn(old self, thread, event.action, event.effect) }
+
+  // A thread that's canceled in a condition wait does nothing until it has the lock, and then
+  // leaves the wait before any cleanup.
+  claim if was is :waiting(_) | :relocking(_, _) { result is none }
+  claim if was is :woken(_, :cancel) { result?.action == :resume and result?.effect == :canceled }
+
   status = @status(thread)
   if not status.is_ready() { return none }
   @turns += 1
@@ -105,6 +119,10 @@ pub fn Machine.step(edit self, thread: Thread) -> ignorable Event? {
 
 // Finishes the wait that a thread was woken from.
 fn Machine.resume(edit self, thread: Thread, status: Status) -> Effect {
+  proved require @status_of(thread) is :running
+  claim @spares_all_but(old self, thread)
+  claim @shows_turn(old self, thread, :resume, result)
+
   match status {
     :woken(_, :cancel) | :interrupted => :canceled
     :woken(condition, _) => {
@@ -126,6 +144,10 @@ fn Machine.resume(edit self, thread: Thread, status: Status) -> Effect {
 }
 
 fn Machine.advance(edit self, thread: Thread) -> (Action, Effect) {
+  proved require @status_of(thread) is :running
+  claim @spares_all_but(old self, thread)
+  claim @shows_turn(old self, thread, result.0, result.1)
+
   if @outcome(thread) is some(outcome) { return @unwind(thread, outcome) }
   step = @script.threads[thread].steps.get(@steps_begun(thread)) else {
     @lifecycles[thread].complete()
@@ -138,6 +160,11 @@ fn Machine.advance(edit self, thread: Thread) -> (Action, Effect) {
 }
 
 fn Machine.perform(edit self, thread: Thread, step: Step) -> Effect {
+  proved require @status_of(thread) is :running
+  claim @spares_all_but(old self, thread)
+  claim @shows_turn(old self, thread, :step(step), result)
+  claim @lifecycle_of(thread).is_cleaning == (old self).lifecycle_of(thread).is_cleaning
+
   match step {
     :work(_) => {}
     :lock(lock) => return @lock(thread, lock)

@@ -5,6 +5,53 @@ part of machine
 // Asks a thread to stop, in constant time. Unless it's in a protected section, it's canceled at
 // once if it's inside a cancellation point, and otherwise when it reaches one.
 pub fn Machine.cancel(edit self, thread: Thread) -> ignorable Delivery {
+  spec was = (old self).status(thread)
+  spec lifecycle = (old @lifecycles)[thread]
+  spec is_due = lifecycle.outcome is none
+    and lifecycle.open_sections == 0
+    and not lifecycle.is_cleaning
+    and was.is_in_cancellation_point()
+
+  claim never allocates
+  claim every other: Thread { @spares(old self, other) }
+
+  // A canceled thread is out of its wait queue, and has no wakeup. Otherwise nobody moves.
+  claim if is_due {
+    @outcome(thread) == :canceled
+      and @status(thread) is :interrupted | :relocking(_, :cancel) | :woken(_, :cancel)
+  } else {
+    @outcome(thread) == (old self).outcome(thread) and identical(@board, old @board)
+  }
+
+  // A request that has to wait is remembered.
+  claim @outcome(thread) is not none or @lifecycles[thread].is_requested
+
+  // Its signal goes to another waiter, if there is one.
+  claim if is_due and signal_of(was) is some(condition) {
+    if result is :passed_wakeup(heir) {
+      (old self).status(heir) == :waiting(condition) and signal_of(@status(heir)) == condition
+    } else {
+      every status in @board.statuses { status != :waiting(condition) }
+    }
+  }
+
+  // So does its unit, which otherwise goes back to the pool.
+  claim if is_due and was is :granted(pool) {
+    if result is :passed_wakeup(heir) {
+      (old self).status(heir) == :acquiring(pool) and @status(heir) == :granted(pool)
+    } else {
+      @available(pool) == (old self).available(pool) + 1
+        and every status in @board.statuses { status != :acquiring(pool) }
+    }
+  }
+
+  // Nobody else loses or gains a wakeup.
+  claim every other: Thread {
+    other == thread
+      or result == :passed_wakeup(other)
+      or @status_of(other) == (old self).status_of(other)
+  }
+
   if @lifecycles[thread].outcome is not none { return :too_late }
   @lifecycles[thread].request_cancel()
   if not @status(thread).is_in_cancellation_point() { return :pending }
@@ -47,6 +94,11 @@ fn Machine.interrupt(edit self, thread: Thread) -> Thread? {
 
 // Takes one turn of a thread that has left its steps.
 fn Machine.unwind(edit self, thread: Thread, outcome: Outcome) -> (Action, Effect) {
+  proved require @lifecycle_of(thread).outcome == outcome
+  proved require @status_of(thread) is :running
+  claim @spares_all_but(old self, thread)
+  claim @shows_turn(old self, thread, result.0, result.1)
+
   if @run_cleanup(thread) is some(turn) { return turn }
   if @destroy_local(thread) is some(turn) { return turn }
   @board.move(thread, :finished)
@@ -56,11 +108,15 @@ fn Machine.unwind(edit self, thread: Thread, outcome: Outcome) -> (Action, Effec
 
 // The record is removed first, so a cleanup that sleeps or is refused can't run a second time.
 fn Machine.run_cleanup(edit self, thread: Thread) -> (Action, Effect)? {
+  proved require @status_of(thread) is :running
+
   cleanup = try @lifecycles[thread].begin_cleanup()
   (:cleanup(cleanup), @perform(thread, cleanup.step()))
 }
 
 fn Machine.destroy_local(edit self, thread: Thread) -> (Action, Effect)? {
+  proved require @status_of(thread) is :running
+
   (local, value) = try @locals.remove_newest(thread)
   destructor = @script.locals[local].destructor else return (:destroy(local, value), :done)
   (:destroy(local, value), @perform(thread, destructor.step()))

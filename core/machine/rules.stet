@@ -1,0 +1,124 @@
+// The terms in which the claims on `cancel` and `step` are written. None of this is compiled.
+
+part of machine
+
+// A request, or another thread's turn, leaves a thread's cleanups and sections alone, and cancels
+// it only inside a cancellation point.
+spec fn Machine.spares(self, before: Machine, thread: Thread) -> Bool {
+  was = before.lifecycle_of(thread)
+  now = @lifecycle_of(thread)
+  now.cleanups == was.cleanups
+    and now.open_sections == was.open_sections
+    and now.is_cleaning == was.is_cleaning
+    and (now.outcome == was.outcome
+      or (before.status_of(thread).is_in_cancellation_point() and not was.is_cleaning))
+    and @spares_locks(before, thread)
+}
+
+spec fn Machine.spares_all_but(self, before: Machine, thread: Thread) -> Bool {
+  every other: Thread { other == thread or @spares(before, other) }
+}
+
+spec fn Machine.only_wakes(self, before: Machine) -> Bool {
+  identical(@board.script, @script) and every thread: Thread { @spares_locks(before, thread) }
+}
+
+// The thread loses no lock and isn't made to finish, and if it's in a condition wait, it stays
+// there, and becomes ready only once it has the lock.
+spec fn Machine.spares_locks(self, before: Machine, thread: Thread) -> Bool {
+  was = before.status_of(thread)
+  now = @status_of(thread)
+  (every lock: Lock {
+    if before.holds(thread, lock) { @holds(thread, lock) }
+  })
+    and (now is :finished) == (was is :finished)
+    and condition_of(now) == condition_of(was)
+    and (is_leaving_canceled(now) or not is_leaving_canceled(was))
+    and if now is :woken(condition, _) { was is :woken(_, _) or @holds_lock_of(thread, condition) }
+}
+
+// What a thread's own turn does to it, given the action that the turn reports.
+spec fn Machine.shows_turn(
+  self,
+  before: Machine,
+  thread: Thread,
+  action: Action,
+  effect: Effect,
+) -> Bool {
+  was = before.lifecycle_of(thread)
+  now = @lifecycle_of(thread)
+  cleanups_follow(action, was.cleanups, now.cleanups)
+    and (action is not :cleanup(_) or now.is_cleaning)
+    and now.open_sections == sections_after(action, was.open_sections)
+    and (@status_of(thread) is :finished) == (action is :finish(_))
+    and (now.outcome == was.outcome or now.outcome == :completed or is_cancellation_point(action))
+    and (effect != :canceled or @owners.items == before.owners.items)
+    and @waits_properly(thread, action, effect)
+}
+
+// A condition wait sleeps in that condition's queue, or else is canceled with the lock still held.
+spec fn Machine.waits_properly(self, thread: Thread, action: Action, effect: Effect) -> Bool {
+  if action is :step(:wait(condition) | :wait_for(condition, _)) {
+    (effect != :slept or @status_of(thread) == :waiting(condition))
+      and (effect != :canceled or @holds_lock_of(thread, condition))
+  }
+}
+
+// A cleanup runs only by leaving the top of the stack, and a thread finishes only with none left.
+spec fn cleanups_follow(action: Action, before: [Cleanup], after: [Cleanup]) -> Bool {
+  match action {
+    :cleanup(cleanup) => before == after + [cleanup]
+    :step(:push_cleanup(cleanup)) => after == before + [cleanup]
+    :step(:dismiss_cleanup) => after == before[..max(before.size - 1, 0)]
+    :step(_) | :resume => after == before
+    :destroy(_, _) | :finish(_) => before.is_empty() and after.is_empty()
+  }
+}
+
+spec fn sections_after(action: Action, open_sections: Int) -> Int {
+  match action {
+    :step(:protect) => open_sections + 1
+    :step(:unprotect) => max(open_sections - 1, 0)
+    else => open_sections
+  }
+}
+
+// A thread that resumes in `wait_for` may wait again, which is a cancellation point.
+spec fn is_cancellation_point(action: Action) -> Bool {
+  action is :resume | :step(:test_cancel | :wait(_) | :wait_for(_, _) | :acquire(_) | :join(_))
+}
+
+spec fn condition_of(status: Status) -> Condition? {
+  match status {
+    :waiting(condition) | :relocking(condition, _) | :woken(condition, _) => condition
+    else => none
+  }
+}
+
+spec fn is_leaving_canceled(status: Status) -> Bool {
+  status is :relocking(_, :cancel) | :woken(_, :cancel)
+}
+
+spec fn signal_of(status: Status) -> Condition? {
+  if status is :relocking(condition, :signal) | :woken(condition, :signal) {
+    condition
+  } else {
+    none
+  }
+}
+
+spec fn Machine.holds(self, thread: Thread, lock: Lock) -> Bool {
+  @owners.items.get(Int(lock)) is some(some(owner)) and owner == thread
+}
+
+spec fn Machine.holds_lock_of(self, thread: Thread, condition: Condition) -> Bool {
+  @script.conditions.get(Int(condition)) is some(entry) and @holds(thread, entry.lock)
+}
+
+spec fn Machine.status_of(self, thread: Thread) -> Status {
+  @board.statuses.get(Int(thread)) else :finished
+}
+
+spec fn Machine.lifecycle_of(self, thread: Thread) -> Lifecycle {
+  @lifecycles.items.get(Int(thread)) else Lifecycle()
+}
