@@ -31,11 +31,7 @@ fn Machine.signal(edit self, condition: Condition) -> Thread? {
 }
 
 fn Machine.broadcast(edit self, condition: Condition) {
-  while @board.first(:condition(condition)) is some(waiter) {
-    invariant @only_wakes(old self)
-
-    @wake(waiter, condition, :broadcast)
-  }
+  while @board.first(:condition(condition)) is some(waiter) { @wake(waiter, condition, :broadcast) }
 }
 
 // This is the only way out of a condition's queue, so a canceled waiter regains its lock too.

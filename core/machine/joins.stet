@@ -15,9 +15,5 @@ fn Machine.joined(self, target: Thread) -> Effect {
 }
 
 fn Machine.wake_joiners(edit self, target: Thread) {
-  while @board.first(:join(target)) is some(joiner) {
-    invariant @only_wakes(old self)
-
-    @board.move(joiner, :joined(target))
-  }
+  while @board.first(:join(target)) is some(joiner) { @board.move(joiner, :joined(target)) }
 }

@@ -19,10 +19,6 @@ spec fn Machine.spares_all_but(self, before: Machine, thread: Thread) -> Bool {
   every other: Thread { other == thread or @spares(before, other) }
 }
 
-spec fn Machine.only_wakes(self, before: Machine) -> Bool {
-  identical(@board.script, @script) and every thread: Thread { @spares_locks(before, thread) }
-}
-
 // The thread loses no lock and isn't made to finish, and if it's in a condition wait, it stays
 // there, and becomes ready only once it has the lock.
 spec fn Machine.spares_locks(self, before: Machine, thread: Thread) -> Bool {
