@@ -13,3 +13,14 @@ SPEC.md is silent on these. Each follows POSIX threads with deferred cancellatio
 4. My thread is canceled only on request, at a cancellation point, and never in a protected section.
 5. Canceling a sleeper takes the same time however many others sleep, and they keep their order.
 6. A rehearsal misses no step, and lists everything that was left held.
+
+## Other rules
+- All threads start together, in the order that they were added. Scripts have no loops, branches or timers, so every run ends.
+- A misused step, such as unlocking a lock that isn't held, changes nothing. The thread goes on, and the audit lists it.
+- A thread that has been woken is still inside its wait until its next turn, and a request in between cancels it.
+- A signal that's passed on goes to whoever has waited longest by then, even if they began after it was sent. With no waiter it's dropped. A broadcast is never passed on.
+- A request has no effect on a thread that's already unwinding.
+- Any number of threads may join one thread, any number of times.
+- Thread-local values are destroyed newest first. Overwriting a value doesn't make it newer.
+- An audit lists every thread that's asleep at the end, even an idle one.
+- A rehearsal leaves out a trial that differs from the one before only in its turn.
