@@ -1,6 +1,6 @@
 import orderly { Finding, Local, Lock, Machine, Pool, Thread }
 import random
-import ./model { Model, ModelThread }
+import ./model { Model }
 import ./samples { sample, thread_count }
 
 // Gives the same random turns and requests to a machine and to the model.
@@ -20,6 +20,7 @@ fn compare_one_run(seed: Int) {
       expect machine.step(Thread(id)) == model.step(id)
     }
 
+    for other in 0..thread_count { expect machine.status(Thread(other)) == model.status(other) }
     expect_same_holdings(machine, model, id)
   }
 }
@@ -46,27 +47,50 @@ test "a run ends only when nobody can move, and its audit lists what the model h
   for seed in 0..1000 {
     var rng = random.new(seed)
     (script, start) = sample(edit rng)
-    var machine = Machine(script, :seeded(seed)), model = start
-    for event in machine.run_with_trace() { expect model.step(Int(event.thread)) == event }
-    findings = machine.run_and_audit()
-    for id in 0..thread_count {
-      expect model.step(id) is none
-      expect_listed(findings, Thread(id), model.threads[id])
+    var machine = Machine(script, :seeded(seed)), model = start, refusals = List<Finding>()
+    for event in machine.run_with_trace() {
+      expect model.step(Int(event.thread)) == event
+      if event.effect is :refused(misuse) {
+        refusals.push(:refused(event.thread, event.action, misuse))
+      }
     }
+
+    for id in 0..thread_count { expect model.step(id) is none }
+    expect machine.run_and_audit() == holdings(model) + sleepers(model) + refusals
   }
 }
 
-fn expect_listed(findings: [Finding], thread: Thread, left: ModelThread) {
-  var locks = List<Lock>(), units = List<Pool>(), sleeps = 0
-  for finding in findings {
-    match finding {
-      :lock_held(owner, lock) => if owner == thread { locks.push(lock) }
-      :units_held(owner, pool, count) => if owner == thread { units.grow_by(count, pool) }
-      :stuck(sleeper, _) | :missed_wakeup(sleeper, _, _) => if sleeper == thread { sleeps += 1 }
-      :refused(_, _, _) => {}
+fn holdings(model: Model) -> List<Finding> {
+  var findings = List<Finding>()
+  for lock in [Lock(0), Lock(1)] {
+    for id, thread in model.threads {
+      if thread.locks.has(lock) { findings.push(:lock_held(Thread(id), lock)) }
     }
   }
 
-  expect locks == left.locks.sorted() and units == left.units.sorted()
-  expect sleeps == Int(not left.is_finished)
+  for id, thread in model.threads {
+    for pool in [Pool(0), Pool(1)] {
+      count = thread.units.count(unit => unit == pool)
+      if count > 0 { findings.push(:units_held(Thread(id), pool, count)) }
+    }
+  }
+
+  findings
+}
+
+fn sleepers(model: Model) -> List<Finding> {
+  var findings = List<Finding>()
+  for id, thread in model.threads {
+    if thread.is_finished { continue }
+    status = model.status(id)
+    if status is :waiting(_)
+        and thread.inside is some(:wait_for(condition, pool))
+        and model.units[Int(pool)] != 0 {
+      findings.push(:missed_wakeup(Thread(id), condition, pool))
+    } else {
+      findings.push(:stuck(Thread(id), status))
+    }
+  }
+
+  findings
 }

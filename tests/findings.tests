@@ -34,6 +34,28 @@ test "a reader that sleeps beside a letter has missed a wakeup" {
   letters = script.add_pool("letters")
   reader = script.add_thread("reader", [:lock(mailbox), :wait_for(has_mail, letters)])
   expect audit(script) == [:stuck(reader, :waiting(has_mail))]
-  _ = script.add_thread("sender", [:lock(mailbox), :produce(letters), :unlock(mailbox)])
-  expect audit(script) == [:missed_wakeup(reader, has_mail, letters)]
+  sender = script.add_thread("sender")
+  for _ in 0..3 {
+    script.add_steps(sender, [:lock(mailbox), :produce(letters), :unlock(mailbox)])
+    expect audit(script) == [:missed_wakeup(reader, has_mail, letters)]
+  }
+}
+
+test "a refused cleanup or destructor is listed, in the order of the turns" {
+  var script = Script()
+  door = script.add_lock("door")
+  buffers = script.add_pool("buffers")
+  scratch = script.add_local("scratch", destructor: :release(buffers))
+  ann = script.add_thread("ann", [
+    :set_local(scratch, 7),
+    :push_cleanup(:unlock(door)),
+    :push_cleanup(:consume(buffers)),
+    :pop_cleanup,
+  ])
+
+  expect audit(script) == [
+    :refused(ann, :cleanup(:consume(buffers)), :unit_not_held),
+    :refused(ann, :cleanup(:unlock(door)), :lock_not_held),
+    :refused(ann, :destroy(scratch, 7), :unit_not_held),
+  ]
 }

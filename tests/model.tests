@@ -2,7 +2,8 @@
 // waits for and since when. It shares the package's types, and calls none of its code.
 
 import orderly {
-  Action, Cleanup, Condition, Delivery, Effect, Event, Local, Lock, Outcome, Pool, Step, Thread,
+  Action, Cleanup, Condition, Delivery, Effect, Event, Local, Lock, Outcome, Pool, Status, Step,
+  Thread, Wakeup,
 }
 
 type Cause = lock(Lock) | condition(Condition) | pool(Pool) | thread(Thread)
@@ -33,6 +34,31 @@ pub data Model {
   units: List<Int>,
   destructors: List<Cleanup?>,
   clock: Int = 0,
+}
+
+pub fn Model.status(self, id: Int) -> Status {
+  thread = @threads[id]
+  if thread.is_finished { return :finished }
+  wakeup: Wakeup = if thread.is_interrupted {
+    :cancel
+  } else if thread.has_wakeup {
+    :signal
+  } else {
+    :broadcast
+  }
+
+  match (thread.inside, thread.sleeps_on) {
+    (_, some(:condition(condition))) => :waiting(condition)
+    (_, some(:pool(pool))) => :acquiring(pool)
+    (_, some(:thread(other))) => :joining(other)
+    (some(:wait(condition) | :wait_for(condition, _)), some(_)) => :relocking(condition, wakeup)
+    (some(:wait(condition) | :wait_for(condition, _)), none) => :woken(condition, wakeup)
+    (_, some(:lock(lock))) => :locking(lock)
+    _ if thread.is_interrupted => :interrupted
+    (some(:acquire(pool)), none) => :granted(pool)
+    (some(:join(other)), none) => :joined(other)
+    else => :running
+  }
 }
 
 pub fn Model.cancel(edit self, id: Int) -> Delivery {
