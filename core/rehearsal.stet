@@ -24,6 +24,8 @@ pub data Trial {
 }
 
 pub fn Rehearsal.is_clean(self) -> Bool {
+  claim result == (@baseline.size == 0 and every trial in @trials { trial.findings.size == 0 })
+
   @baseline.is_empty() and @trials.all(trial => trial.findings.is_empty())
 }
 

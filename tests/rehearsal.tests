@@ -1,6 +1,6 @@
 import orderly { Machine, Rehearsal, Schedule, Script, Thread, Trial }
 import random
-import ./samples { sample }
+import ./samples { sample, thread_count }
 
 test "a rehearsal finds the steps at which a buffer would leak" {
   var script = Script()
@@ -27,6 +27,15 @@ test "a protected section makes the same steps safe" {
   ann = script.add_thread("ann", [:protect, :acquire(buffers), :test_cancel])
   script.add_steps(ann, [:push_cleanup(:release(buffers)), :unprotect, :test_cancel])
   expect Rehearsal(script, ann).is_clean()
+}
+
+test "a rehearsal isn't clean if only the run with no request leaves something behind" {
+  var script = Script()
+  jobs = script.add_pool("jobs")
+  ann = script.add_thread("ann", [:acquire(jobs)])
+  rehearsal = Rehearsal(script, ann)
+  expect rehearsal.trials.map(trial => trial.findings.size) == [0, 0]
+  expect rehearsal.baseline == [:stuck(ann, :acquiring(jobs))] and not rehearsal.is_clean()
 }
 
 test "a rehearsal tries each stage of a condition wait" {
@@ -73,9 +82,11 @@ test "a rehearsal agrees with canceling a new run at every turn" {
     var rng = random.new(seed)
     (script, _) = sample(edit rng)
     schedule = if seed % 2 == 0 { Schedule.round_robin } else { Schedule.seeded(seed) }
+    target = Thread(seed % thread_count)
     var undisturbed = Machine(script, schedule)
-    rehearsal = Rehearsal(script, Thread(0), schedule)
-    expect rehearsal.trials == plain_trials(script, Thread(0), schedule)
+    rehearsal = Rehearsal(script, target, schedule)
+    expect rehearsal.target == target
+    expect rehearsal.trials == plain_trials(script, target, schedule)
     expect rehearsal.baseline == undisturbed.run_and_audit()
   }
 }
