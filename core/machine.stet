@@ -61,7 +61,11 @@ pub fn Machine.outcome(self, thread: Thread) -> Outcome? { @lifecycles[thread].o
 
 pub fn Machine.owner(self, lock: Lock) -> Thread? { @owners[lock] }
 
-pub fn Machine.local(self, thread: Thread, local: Local) -> Int? { @locals.get(thread, local) }
+pub fn Machine.local(self, thread: Thread, local: Local) -> Int? {
+  require Int(thread) < @script.threads.size and Int(local) < @script.locals.size
+
+  @locals.get(thread, local)
+}
 
 // Gives a turn to the next thread, or returns none if all are finished or asleep.
 pub fn Machine.next(edit self) -> ignorable Event? {

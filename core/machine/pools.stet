@@ -8,6 +8,8 @@ pub fn Machine.available(self, pool: Pool) -> Size { @available_units[pool] }
 
 // Returns how many units a thread has acquired, and has neither released nor consumed.
 pub fn Machine.held(self, thread: Thread, pool: Pool) -> Size {
+  require Int(thread) < @script.threads.size and Int(pool) < @script.pools.size
+
   @held_units.get((thread, pool)) else 0
 }
 
