@@ -48,12 +48,20 @@ pub fn Board.first(self, queue: Queue) -> Thread? {
     every status in @statuses { queue_for(@script, status) != queue }
   }
 
+  claim if result is some(first) { @is_first(first, queue) }
+
   Thread(try @queues.first(@numbering.of_queue(queue)))
 }
 
 // Gives a thread a status, and puts it at the back of that status's queue.
 pub fn Board.move(edit self, thread: Thread, status: Status) {
   claim @statuses == (old @statuses).with_item_at(Int(thread), status)
+  claim every other: Thread {
+    other == thread or @ticket(other) == (old self).ticket(other)
+  }
+
+  claim status is :finished or @ticket(thread) > (old self).last_ticket()
+  claim @last_ticket() >= (old self).last_ticket()
 
   @statuses[Int(thread)] = status
   if queue_for(@script, status) is some(queue) {
@@ -129,5 +137,34 @@ spec fn Board.is_queued_for(self, index: Int, status: Status) -> Bool {
     @numbering.names(number, queue)
   } else {
     number < 0
+  }
+}
+
+// The claims about order are written in terms of these definitions. A thread gets a new ticket each
+// time that it joins a queue, and the lowest ticket is at the front.
+
+pub spec fn Board.ticket(self, thread: Thread) -> Int { @queues.ticket(Int(thread)) }
+
+pub spec fn Board.last_ticket(self) -> Int { @queues.last_ticket() }
+
+pub spec fn Board.queue_of(self, thread: Thread) -> Queue? {
+  match @statuses.get(Int(thread)) else :finished {
+    :running | :woken(_, _) | :granted(_) | :joined(_) | :interrupted => :ready
+    :locking(lock) => :lock(lock)
+    :waiting(condition) => :condition(condition)
+    :relocking(condition, _) => :lock((try @script.conditions.get(Int(condition))).lock)
+    :acquiring(pool) => :pool(pool)
+    :joining(target) => :join(target)
+    :finished => none
+  }
+}
+
+pub spec fn Board.is_ahead(self, thread: Thread, other: Thread) -> Bool {
+  @queue_of(thread) == @queue_of(other) and @ticket(thread) < @ticket(other)
+}
+
+pub spec fn Board.is_first(self, thread: Thread, queue: Queue) -> Bool {
+  @queue_of(thread) == queue and every other: Thread {
+    if other != thread and @queue_of(other) == queue { @ticket(thread) < @ticket(other) }
   }
 }

@@ -100,6 +100,7 @@ pub fn Machine.step(edit self, thread: Thread) -> ignorable Event? {
   claim (result is not none) == was.is_ready()
   claim if result is none { identical(self, old self) }
   claim @spares_all_but(old self, thread)
+  claim @keeps_order(old self)
   claim if result is some(event) { @shows_turn(old self, thread, event.action, event.effect) }
 
   // A thread that's canceled in a condition wait does nothing until it has the lock, and then
@@ -125,6 +126,7 @@ pub fn Machine.step(edit self, thread: Thread) -> ignorable Event? {
 fn Machine.resume(edit self, thread: Thread, status: Status) -> Effect {
   proved require @status_of(thread) is :running
   claim @spares_all_but(old self, thread)
+  claim @keeps_order(old self)
   claim @shows_turn(old self, thread, :resume, result)
 
   match status {
@@ -150,6 +152,7 @@ fn Machine.resume(edit self, thread: Thread, status: Status) -> Effect {
 fn Machine.advance(edit self, thread: Thread) -> (Action, Effect) {
   proved require @status_of(thread) is :running
   claim @spares_all_but(old self, thread)
+  claim @keeps_order(old self)
   claim @shows_turn(old self, thread, result.0, result.1)
 
   if @outcome(thread) is some(outcome) { return @unwind(thread, outcome) }
@@ -166,6 +169,7 @@ fn Machine.advance(edit self, thread: Thread) -> (Action, Effect) {
 fn Machine.perform(edit self, thread: Thread, step: Step) -> Effect {
   proved require @status_of(thread) is :running
   claim @spares_all_but(old self, thread)
+  claim @keeps_order(old self)
   claim @shows_turn(old self, thread, :step(step), result)
   claim @lifecycle_of(thread).is_cleaning == (old self).lifecycle_of(thread).is_cleaning
 

@@ -58,6 +58,7 @@ pub fn Queues.first(self, queue: Size) -> u32? {
 pub fn Queues.remove(edit self, member: u32) {
   require member < @member_count
   claim @queue_of(member) < 0 and @keeps_others(old self, member)
+  claim @last_ticket() == (old self).last_ticket()
 
   Link { next, previous } = @links[member]
   @links[previous].next = next
@@ -71,6 +72,7 @@ pub fn Queues.move_to_back(edit self, member: u32, queue: Size) {
   require member < @member_count
   claim @queue_of(member) == queue and @keeps_others(old self, member)
   claim every other in 0..@member_count { other == member or @ticket(other) < @ticket(member) }
+  claim @ticket(member) == @last_ticket() and @last_ticket() > (old self).last_ticket()
 
   @remove(member)
   head = u32(@member_count + queue)
@@ -88,7 +90,9 @@ pub spec fn Queues.queue_of(self, member: Int) -> Int {
   (@places.rings.get(member) else -1) - @member_count
 }
 
-spec fn Queues.ticket(self, member: Int) -> Int { @places.tickets.get(member) else 0 }
+pub spec fn Queues.ticket(self, member: Int) -> Int { @places.tickets.get(member) else 0 }
+
+pub spec fn Queues.last_ticket(self) -> Int { @places.last_ticket }
 
 spec fn Queues.keeps_others(self, before: Queues, member: Int) -> Bool {
   @member_count == before.member_count and every other in 0..@member_count {

@@ -14,6 +14,7 @@ pub fn Machine.cancel(edit self, thread: Thread) -> ignorable Delivery {
 
   claim never allocates
   claim every other: Thread { @spares(old self, other) }
+  claim @keeps_order(old self)
 
   // A canceled thread is out of its wait queue, and has no wakeup. Otherwise nobody moves.
   claim if is_due {
@@ -26,10 +27,10 @@ pub fn Machine.cancel(edit self, thread: Thread) -> ignorable Delivery {
   // A request that has to wait is remembered.
   claim @outcome(thread) is not none or @lifecycles[thread].is_requested
 
-  // Its signal goes to another waiter, if there is one.
+  // Its signal goes to the longest waiter, if there is one.
   claim if is_due and signal_of(was) is some(condition) {
     if result is :passed_wakeup(heir) {
-      (old self).status(heir) == :waiting(condition) and signal_of(@status(heir)) == condition
+      (old @board).is_first(heir, :condition(condition)) and signal_of(@status(heir)) == condition
     } else {
       every status in @board.statuses { status != :waiting(condition) }
     }
@@ -38,7 +39,7 @@ pub fn Machine.cancel(edit self, thread: Thread) -> ignorable Delivery {
   // So does its unit, which otherwise goes back to the pool.
   claim if is_due and was is :granted(pool) {
     if result is :passed_wakeup(heir) {
-      (old self).status(heir) == :acquiring(pool) and @status(heir) == :granted(pool)
+      (old @board).is_first(heir, :pool(pool)) and @status(heir) == :granted(pool)
     } else {
       @available(pool) == (old self).available(pool) + 1
         and every status in @board.statuses { status != :acquiring(pool) }
@@ -97,6 +98,7 @@ fn Machine.unwind(edit self, thread: Thread, outcome: Outcome) -> (Action, Effec
   proved require @lifecycle_of(thread).outcome == outcome
   proved require @status_of(thread) is :running
   claim @spares_all_but(old self, thread)
+  claim @keeps_order(old self)
   claim @shows_turn(old self, thread, result.0, result.1)
 
   if @run_cleanup(thread) is some(turn) { return turn }

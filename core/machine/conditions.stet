@@ -31,7 +31,22 @@ fn Machine.signal(edit self, condition: Condition) -> Thread? {
 }
 
 fn Machine.broadcast(edit self, condition: Condition) {
-  while @board.first(:condition(condition)) is some(waiter) { @wake(waiter, condition, :broadcast) }
+  claim @keeps_order(old self)
+
+  while @board.first(:condition(condition)) is some(waiter) {
+    invariant @board.last_ticket() >= (old @board).last_ticket()
+    invariant every thread: Thread {
+      if @status_of(thread) == (old self).status_of(thread) {
+        @board.ticket(thread) == (old @board).ticket(thread)
+      } else {
+        (old self).status_of(thread) == :waiting(condition)
+          and @status_of(thread) is :relocking(_, _) | :woken(_, _)
+          and @board.ticket(thread) > (old @board).last_ticket()
+      }
+    }
+
+    @wake(waiter, condition, :broadcast)
+  }
 }
 
 // This is the only way out of a condition's queue, so a canceled waiter regains its lock too.

@@ -33,6 +33,34 @@ spec fn Machine.spares_locks(self, before: Machine, thread: Thread) -> Bool {
     and if now is :woken(condition, _) { was is :woken(_, _) or @holds_lock_of(thread, condition) }
 }
 
+spec fn Machine.keeps_order(self, before: Machine) -> Bool {
+  @board.last_ticket() >= before.board.last_ticket()
+    and (every thread: Thread { @keeps_place(before, thread) })
+    and every thread: Thread {
+      every other: Thread { not @is_overtaken(before, thread, other) }
+    }
+}
+
+// A sleeper keeps its place for as long as it stays in its queue, and a newcomer goes to the back.
+spec fn Machine.keeps_place(self, before: Machine, thread: Thread) -> Bool {
+  if is_asleep(@status_of(thread)) {
+    if @board.queue_of(thread) == before.board.queue_of(thread) {
+      @board.ticket(thread) == before.board.ticket(thread)
+    } else {
+      @board.ticket(thread) > before.board.last_ticket()
+    }
+  }
+}
+
+// The thread sleeps on, while another that was behind it has left without being canceled.
+spec fn Machine.is_overtaken(self, before: Machine, thread: Thread, other: Thread) -> Bool {
+  is_asleep(before.status_of(thread))
+    and before.board.is_ahead(thread, other)
+    and @board.queue_of(thread) == before.board.queue_of(thread)
+    and @board.queue_of(other) != before.board.queue_of(other)
+    and @lifecycle_of(other).outcome == before.lifecycle_of(other).outcome
+}
+
 // What a thread's own turn does to it, given the action that the turn reports.
 spec fn Machine.shows_turn(
   self,
@@ -82,6 +110,10 @@ spec fn sections_after(action: Action, open_sections: Int) -> Int {
 // A thread that resumes in `wait_for` may wait again, which is a cancellation point.
 spec fn is_cancellation_point(action: Action) -> Bool {
   action is :resume | :step(:test_cancel | :wait(_) | :wait_for(_, _) | :acquire(_) | :join(_))
+}
+
+spec fn is_asleep(status: Status) -> Bool {
+  status is :locking(_) | :waiting(_) | :relocking(_, _) | :acquiring(_) | :joining(_)
 }
 
 spec fn condition_of(status: Status) -> Condition? {
