@@ -22,6 +22,8 @@ pub type Board {
 // Every thread starts out ready, in the script's order.
 pub fn Board.new(script: Frozen<Script>) -> Board {
   claim identical(result.script, script)
+  claim result.statuses.size == script.threads.size
+  claim every status in result.statuses { status is :running }
 
   thread_count = script.threads.size
   numbering = Numbering(script)
@@ -32,7 +34,13 @@ pub fn Board.new(script: Frozen<Script>) -> Board {
     script,
   }
 
-  for index in 0..thread_count { board.move(Thread(index), :running) }
+  for index in 0..thread_count {
+    invariant board.statuses.size == thread_count
+    invariant every earlier in 0..index { board.statuses[earlier] is :running }
+
+    board.move(Thread(index), :running)
+  }
+
   board
 }
 

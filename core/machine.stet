@@ -37,6 +37,8 @@ pub type Machine {
   pub readonly turns: Size = 0,
 }
   claim identical(@board.script, @script)
+  claim every thread: Thread { @has_due_lock(thread) }
+  claim every thread: Thread { @sleeps_for_a_reason(thread) }
 
 pub fn Machine.new(take script: Script, schedule: Schedule = :round_robin) -> Machine {
   frozen = Frozen.of(script)

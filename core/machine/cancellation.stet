@@ -103,8 +103,8 @@ fn Machine.unwind(edit self, thread: Thread, outcome: Outcome) -> (Action, Effec
 
   if @run_cleanup(thread) is some(turn) { return turn }
   if @destroy_local(thread) is some(turn) { return turn }
-  @board.move(thread, :finished)
   @wake_joiners(thread)
+  @board.move(thread, :finished)
   (:finish(outcome), :done)
 }
 

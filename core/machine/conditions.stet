@@ -4,15 +4,19 @@
 part of machine
 
 fn Machine.wait(edit self, thread: Thread, condition: Condition) -> Effect {
+  proved require @status_of(thread) is :running
+
   lock = @lock_of(condition)
   if @owners[lock] != thread { return :refused(:lock_not_held) }
   if @lifecycles[thread].act_on_request() { return :canceled }
-  @board.move(thread, :waiting(condition))
   @hand_on_lock(lock)
+  @board.move(thread, :waiting(condition))
   :slept
 }
 
 fn Machine.wait_for(edit self, thread: Thread, condition: Condition, pool: Pool) -> Effect {
+  proved require @status_of(thread) is :running
+
   if @owners[@lock_of(condition)] != thread { return :refused(:lock_not_held) }
   if @available(pool) > 0 { :done } else { @wait(thread, condition) }
 }
@@ -51,6 +55,8 @@ fn Machine.broadcast(edit self, condition: Condition) {
 
 // This is the only way out of a condition's queue, so a canceled waiter regains its lock too.
 fn Machine.wake(edit self, waiter: Thread, condition: Condition, wakeup: Wakeup) {
+  proved require @status_of(waiter) == :waiting(condition)
+
   lock = @lock_of(condition)
   if @owners[lock] is none {
     @owners[lock] = waiter

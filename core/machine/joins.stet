@@ -3,6 +3,8 @@
 part of machine
 
 fn Machine.join(edit self, thread: Thread, target: Thread) -> Effect {
+  proved require @status_of(thread) is :running
+
   if target == thread { return :refused(:joins_itself) }
   if @lifecycles[thread].act_on_request() { return :canceled }
   if @status(target) is :finished { return @joined(target) }
@@ -15,5 +17,16 @@ fn Machine.joined(self, target: Thread) -> Effect {
 }
 
 fn Machine.wake_joiners(edit self, target: Thread) {
+  claim every thread: Thread {
+    if (old self).status_of(thread) == :joining(target) {
+      @status_of(thread) == :joined(target)
+    } else {
+      @status_of(thread) == (old self).status_of(thread)
+        and @board.ticket(thread) == (old @board).ticket(thread)
+    }
+  }
+
+  claim @board.last_ticket() >= (old @board).last_ticket()
+
   while @board.first(:join(target)) is some(joiner) { @board.move(joiner, :joined(target)) }
 }

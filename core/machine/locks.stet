@@ -3,6 +3,8 @@
 part of machine
 
 fn Machine.lock(edit self, thread: Thread, lock: Lock) -> Effect {
+  proved require @status_of(thread) is :running
+
   owner = @owners[lock] else {
     @owners[lock] = thread
     return :done
@@ -14,15 +16,19 @@ fn Machine.lock(edit self, thread: Thread, lock: Lock) -> Effect {
 }
 
 fn Machine.unlock(edit self, thread: Thread, lock: Lock) -> Effect {
+  proved require @status_of(thread) is :running
+
   if @owners[lock] != thread { return :refused(:lock_not_held) }
   @hand_on_lock(lock)
   :done
 }
 
 fn Machine.hand_on_lock(edit self, lock: Lock) {
+  proved require @owner_of(lock) is some(owner) and @status_of(owner) is :running
+
   @owners[lock] = @board.first(:lock(lock))
   heir = @owners[lock] else return
-  if @status(heir) is :relocking(condition, wakeup) {
+  if @board.status(heir) is :relocking(condition, wakeup) {
     @board.move(heir, :woken(condition, wakeup))
   } else {
     @board.move(heir, :running)

@@ -14,6 +14,8 @@ pub fn Machine.held(self, thread: Thread, pool: Pool) -> Size {
 }
 
 fn Machine.acquire(edit self, thread: Thread, pool: Pool) -> Effect {
+  proved require @status_of(thread) is :running
+
   // There's no cancellation point here, so a thread that has left `wait_for` gets its unit.
   if @available_units[pool] > 0 {
     @available_units[pool] -= 1

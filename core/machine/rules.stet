@@ -2,6 +2,26 @@
 
 part of machine
 
+// A thread that has been woken from a condition wait holds the lock, and one that waits doesn't.
+spec fn Machine.has_due_lock(self, thread: Thread) -> Bool {
+  match @status_of(thread) {
+    :woken(condition, _) => @holds_lock_of(thread, condition)
+    :waiting(condition) => not @holds_lock_of(thread, condition)
+    else => true
+  }
+}
+
+// Nobody sleeps for a lock that's free or is its own, for a pool that has a unit, or for a thread
+// that has finished.
+spec fn Machine.sleeps_for_a_reason(self, thread: Thread) -> Bool {
+  match @board.queue_of(thread) {
+    some(:lock(lock)) => @owner_of(lock) is some(owner) and owner != thread
+    some(:pool(pool)) => @available_of(pool) == 0
+    some(:join(target)) => @status_of(target) is not :finished
+    else => true
+  }
+}
+
 // A request, or another thread's turn, leaves a thread's cleanups and sections alone, and cancels
 // it only inside a cancellation point.
 spec fn Machine.spares(self, before: Machine, thread: Thread) -> Bool {
@@ -135,8 +155,12 @@ spec fn signal_of(status: Status) -> Condition? {
   }
 }
 
-spec fn Machine.holds(self, thread: Thread, lock: Lock) -> Bool {
-  @owners.items.get(Int(lock)) is some(some(owner)) and owner == thread
+spec fn Machine.holds(self, thread: Thread, lock: Lock) -> Bool { @owner_of(lock) == thread }
+
+spec fn Machine.owner_of(self, lock: Lock) -> Thread? { try @owners.items.get(Int(lock)) }
+
+spec fn Machine.available_of(self, pool: Pool) -> Int {
+  @available_units.items.get(Int(pool)) else 0
 }
 
 spec fn Machine.holds_lock_of(self, thread: Thread, condition: Condition) -> Bool {
