@@ -39,6 +39,7 @@ pub type Machine {
   claim identical(@board.script, @script)
   claim every thread: Thread { @has_due_lock(thread) }
   claim every thread: Thread { @sleeps_for_a_reason(thread) }
+  claim every thread: Thread { @has_heeded_request(thread) }
 
 pub fn Machine.new(take script: Script, schedule: Schedule = :round_robin) -> Machine {
   frozen = Frozen.of(script)
@@ -99,11 +100,19 @@ pub fn Machine.run_with_trace(edit self) -> List<Event> {
 pub fn Machine.step(edit self, thread: Thread) -> ignorable Event? {
   spec was = (old self).status(thread)
 
-  claim (result is not none) == was.is_ready()
+  claim (result is not none) == is_ready(was)
   claim if result is none { identical(self, old self) }
   claim @spares_all_but(old self, thread)
   claim @keeps_order(old self)
   claim if result is some(event) { @shows_turn(old self, thread, event.action, event.effect) }
+  claim if result is some(event) {
+    event.thread == thread
+      and if was is :running {
+        @follows_script(old self, thread, event.action, event.effect)
+      } else {
+        event.action == :resume and @stays_in_step(old self, thread)
+      }
+  }
 
   // A thread that's canceled in a condition wait does nothing until it has the lock, and then
   // leaves the wait before any cleanup.
@@ -127,9 +136,14 @@ pub fn Machine.step(edit self, thread: Thread) -> ignorable Event? {
 // Finishes the wait that a thread was woken from.
 fn Machine.resume(edit self, thread: Thread, status: Status) -> Effect {
   proved require @status_of(thread) is :running
+  proved require if status is :interrupted | :woken(_, :cancel) {
+    @lifecycle_of(thread).outcome == :canceled
+  }
+
   claim @spares_all_but(old self, thread)
   claim @keeps_order(old self)
   claim @shows_turn(old self, thread, :resume, result)
+  claim @stays_in_step(old self, thread)
 
   match status {
     :woken(_, :cancel) | :interrupted => :canceled
@@ -156,6 +170,7 @@ fn Machine.advance(edit self, thread: Thread) -> (Action, Effect) {
   claim @spares_all_but(old self, thread)
   claim @keeps_order(old self)
   claim @shows_turn(old self, thread, result.0, result.1)
+  claim @follows_script(old self, thread, result.0, result.1)
 
   if @outcome(thread) is some(outcome) { return @unwind(thread, outcome) }
   step = @script.threads[thread].steps.get(@steps_begun(thread)) else {
@@ -169,11 +184,16 @@ fn Machine.advance(edit self, thread: Thread) -> (Action, Effect) {
 }
 
 fn Machine.perform(edit self, thread: Thread, step: Step) -> Effect {
+  spec was = (old self).lifecycle_of(thread)
+  spec stops = must_stop(was) and not was.is_cleaning and (old self).can_cancel_at(thread, step)
+
   proved require @status_of(thread) is :running
   claim @spares_all_but(old self, thread)
   claim @keeps_order(old self)
   claim @shows_turn(old self, thread, :step(step), result)
-  claim @lifecycle_of(thread).is_cleaning == (old self).lifecycle_of(thread).is_cleaning
+  claim @stays_in_step(old self, thread)
+  claim (result == :canceled) == stops
+  claim stops or @lifecycle_of(thread).outcome == was.outcome
 
   match step {
     :work(_) => {}

@@ -10,7 +10,7 @@ pub fn Machine.cancel(edit self, thread: Thread) -> ignorable Delivery {
   spec is_due = lifecycle.outcome is none
     and lifecycle.open_sections == 0
     and not lifecycle.is_cleaning
-    and was.is_in_cancellation_point()
+    and is_interruptible(was)
 
   claim never allocates
   claim every other: Thread { @spares(old self, other) }
@@ -26,6 +26,10 @@ pub fn Machine.cancel(edit self, thread: Thread) -> ignorable Delivery {
 
   // A request that has to wait is remembered.
   claim @outcome(thread) is not none or @lifecycles[thread].is_requested
+
+  // The answer says which of those happened.
+  claim (result is :too_late) == (lifecycle.outcome is not none)
+  claim (result is :interrupted | :passed_wakeup(_)) == is_due
 
   // Its signal goes to the longest waiter, if there is one.
   claim if is_due and signal_of(was) is some(condition) {
@@ -55,7 +59,7 @@ pub fn Machine.cancel(edit self, thread: Thread) -> ignorable Delivery {
 
   if @lifecycles[thread].outcome is not none { return :too_late }
   @lifecycles[thread].request_cancel()
-  if not @status(thread).is_in_cancellation_point() { return :pending }
+  if not @board.status(thread).is_in_cancellation_point() { return :pending }
   if not @lifecycles[thread].act_on_request() { return :pending }
   if @interrupt(thread) is some(heir) { :passed_wakeup(heir) } else { :interrupted }
 }
@@ -63,6 +67,8 @@ pub fn Machine.cancel(edit self, thread: Thread) -> ignorable Delivery {
 // Ends the wait of a thread that has just been canceled. Returns the thread that inherits its
 // wakeup, if any.
 fn Machine.interrupt(edit self, thread: Thread) -> Thread? {
+  proved require @lifecycle_of(thread).outcome == :canceled
+
   match @status(thread) {
     :waiting(condition) => {
       @wake(thread, condition, :cancel)
@@ -100,6 +106,7 @@ fn Machine.unwind(edit self, thread: Thread, outcome: Outcome) -> (Action, Effec
   claim @spares_all_but(old self, thread)
   claim @keeps_order(old self)
   claim @shows_turn(old self, thread, result.0, result.1)
+  claim @follows_script(old self, thread, result.0, result.1)
 
   if @run_cleanup(thread) is some(turn) { return turn }
   if @destroy_local(thread) is some(turn) { return turn }

@@ -56,6 +56,7 @@ fn Machine.broadcast(edit self, condition: Condition) {
 // This is the only way out of a condition's queue, so a canceled waiter regains its lock too.
 fn Machine.wake(edit self, waiter: Thread, condition: Condition, wakeup: Wakeup) {
   proved require @status_of(waiter) == :waiting(condition)
+  proved require wakeup != :cancel or @lifecycle_of(waiter).outcome == :canceled
 
   lock = @lock_of(condition)
   if @owners[lock] is none {

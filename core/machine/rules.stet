@@ -22,6 +22,18 @@ spec fn Machine.sleeps_for_a_reason(self, thread: Thread) -> Bool {
   }
 }
 
+// No thread stays inside a cancellation point with a request that it's free to act on, and none is
+// on its way out of one without having been canceled.
+spec fn Machine.has_heeded_request(self, thread: Thread) -> Bool {
+  lifecycle = @lifecycle_of(thread)
+  status = @status_of(thread)
+  if status is :interrupted or is_leaving_canceled(status) {
+    lifecycle.outcome == :canceled
+  } else {
+    not (is_interruptible(status) and must_stop(lifecycle) and not lifecycle.is_cleaning)
+  }
+}
+
 // A request, or another thread's turn, leaves a thread's cleanups and sections alone, and cancels
 // it only inside a cancellation point.
 spec fn Machine.spares(self, before: Machine, thread: Thread) -> Bool {
@@ -30,8 +42,13 @@ spec fn Machine.spares(self, before: Machine, thread: Thread) -> Bool {
   now.cleanups == was.cleanups
     and now.open_sections == was.open_sections
     and now.is_cleaning == was.is_cleaning
+    and now.steps_begun == was.steps_begun
+    and (now.is_requested or not was.is_requested)
     and (now.outcome == was.outcome
-      or (before.status_of(thread).is_in_cancellation_point() and not was.is_cleaning))
+      or (was.outcome is none
+        and now.outcome == :canceled
+        and is_interruptible(before.status_of(thread))
+        and not was.is_cleaning))
     and @spares_locks(before, thread)
 }
 
@@ -96,8 +113,67 @@ spec fn Machine.shows_turn(
     and now.open_sections == sections_after(action, was.open_sections)
     and (@status_of(thread) is :finished) == (action is :finish(_))
     and (now.outcome == was.outcome or now.outcome == :completed or is_cancellation_point(action))
+    and (now.is_requested or not was.is_requested)
+    and (was.outcome is none or now.outcome == was.outcome)
+    and (effect != :canceled or now.outcome == :canceled)
     and (effect != :canceled or @owners.items == before.owners.items)
     and @waits_properly(thread, action, effect)
+}
+
+// A running thread takes its next step, and is canceled there if, and only if, that's a
+// cancellation point and it must stop. Once it's canceled or out of steps, it only unwinds.
+spec fn Machine.follows_script(
+  self,
+  before: Machine,
+  thread: Thread,
+  action: Action,
+  effect: Effect,
+) -> Bool {
+  was = before.lifecycle_of(thread)
+  now = @lifecycle_of(thread)
+  step = before.next_step(thread)
+    else return action is :cleanup(_) | :destroy(_, _) | :finish(_)
+      and now.outcome == (was.outcome else :completed)
+      and (if action is :finish(outcome) { now.outcome == outcome })
+      and effect != :canceled
+
+  stops = must_stop(was) and before.can_cancel_at(thread, step)
+  pops = step is :pop_cleanup and was.cleanups.size > 0
+  (if pops { action is :cleanup(_) } else { action == :step(step) })
+    and now.steps_begun == was.steps_begun + 1
+    and now.is_cleaning == pops
+    and (effect == :canceled) == stops
+    and now.outcome == if stops { some(Outcome.canceled) } else { none }
+}
+
+// The thread hasn't begun another step, or started or ended a cleanup.
+spec fn Machine.stays_in_step(self, before: Machine, thread: Thread) -> Bool {
+  was = before.lifecycle_of(thread)
+  now = @lifecycle_of(thread)
+  now.steps_begun == was.steps_begun and now.is_cleaning == was.is_cleaning
+}
+
+spec fn Machine.next_step(self, thread: Thread) -> Step? {
+  lifecycle = @lifecycle_of(thread)
+  if lifecycle.outcome is not none { return none }
+  (try @script.threads.get(Int(thread))).steps.get(lifecycle.steps_begun)
+}
+
+// The thread has been asked to stop, hasn't started to unwind, and has no protected section open.
+spec fn must_stop(lifecycle: Lifecycle) -> Bool {
+  lifecycle.is_requested and lifecycle.outcome is none and lifecycle.open_sections == 0
+}
+
+// The cancellation points of README.md's table. A step that's refused isn't one.
+spec fn Machine.can_cancel_at(self, thread: Thread, step: Step) -> Bool {
+  match step {
+    :test_cancel => true
+    :wait(condition) => @holds_lock_of(thread, condition)
+    :wait_for(condition, pool) => @holds_lock_of(thread, condition) and @available_of(pool) == 0
+    :acquire(pool) => @available_of(pool) == 0
+    :join(target) => target != thread
+    else => false
+  }
 }
 
 // A condition wait sleeps in that condition's queue, or else is canceled with the lock still held.
@@ -134,6 +210,13 @@ spec fn is_cancellation_point(action: Action) -> Bool {
 
 spec fn is_asleep(status: Status) -> Bool {
   status is :locking(_) | :waiting(_) | :relocking(_, _) | :acquiring(_) | :joining(_)
+}
+
+spec fn is_ready(status: Status) -> Bool { not is_asleep(status) and status is not :finished }
+
+spec fn is_interruptible(status: Status) -> Bool {
+  condition_of(status) is not none
+    or status is :acquiring(_) | :granted(_) | :joining(_) | :joined(_)
 }
 
 spec fn condition_of(status: Status) -> Condition? {
