@@ -2,6 +2,7 @@
 
 part machine/cancellation
 part machine/conditions
+part machine/effects
 part machine/findings
 part machine/joins
 part machine/locks
@@ -9,7 +10,7 @@ part machine/pools
 part machine/rules
 
 import random
-import ./board { Board }
+import ./board { Board, Queue }
 import ./events { Action, Delivery, Effect, Event, Misuse, Outcome, Status, Wakeup }
 import ./lifecycle { Lifecycle }
 import ./locals { Locals }
@@ -105,6 +106,7 @@ pub fn Machine.step(edit self, thread: Thread) -> ignorable Event? {
   claim @spares_all_but(old self, thread)
   claim @keeps_order(old self)
   claim if result is some(event) { @shows_turn(old self, thread, event.action, event.effect) }
+  claim if result is some(event) { @has_effect(old self, thread, event.action, event.effect) }
   claim if result is some(event) {
     event.thread == thread
       and if was is :running {
@@ -124,6 +126,15 @@ pub fn Machine.step(edit self, thread: Thread) -> ignorable Event? {
   @turns += 1
   @board.move(thread, :running)
   (action, effect) = if status is :running {
+    // Going to the back of the ready queue has changed no other queue.
+    prove @board.statuses == (old @board).statuses
+    prove every other: Thread { @board.queue_of(other) == (old @board).queue_of(other) }
+    prove every other: Thread {
+      every queue: Queue {
+        if queue != :ready and @board.is_first(other, queue) { (old @board).is_first(other, queue) }
+      }
+    }
+
     @advance(thread)
   } else {
     (:resume, @resume(thread, status))
@@ -143,6 +154,7 @@ fn Machine.resume(edit self, thread: Thread, status: Status) -> Effect {
   claim @spares_all_but(old self, thread)
   claim @keeps_order(old self)
   claim @shows_turn(old self, thread, :resume, result)
+  claim @has_effect(old self, thread, :resume, result)
   claim @stays_in_step(old self, thread)
 
   match status {
@@ -170,6 +182,7 @@ fn Machine.advance(edit self, thread: Thread) -> (Action, Effect) {
   claim @spares_all_but(old self, thread)
   claim @keeps_order(old self)
   claim @shows_turn(old self, thread, result.0, result.1)
+  claim @has_effect(old self, thread, result.0, result.1)
   claim @follows_script(old self, thread, result.0, result.1)
 
   if @outcome(thread) is some(outcome) { return @unwind(thread, outcome) }
@@ -191,6 +204,7 @@ fn Machine.perform(edit self, thread: Thread, step: Step) -> Effect {
   claim @spares_all_but(old self, thread)
   claim @keeps_order(old self)
   claim @shows_turn(old self, thread, :step(step), result)
+  claim @has_effect(old self, thread, :step(step), result)
   claim @stays_in_step(old self, thread)
   claim (result == :canceled) == stops
   claim stops or @lifecycle_of(thread).outcome == was.outcome

@@ -24,8 +24,9 @@ pub fn Machine.cancel(edit self, thread: Thread) -> ignorable Delivery {
     @outcome(thread) == (old self).outcome(thread) and identical(@board, old @board)
   }
 
-  // A request that has to wait is remembered.
+  // A request that has to wait is remembered, and reaches no other thread.
   claim @outcome(thread) is not none or @lifecycles[thread].is_requested
+  claim every other: Thread { other == thread or @has_same_request(old self, other) }
 
   // The answer says which of those happened.
   claim (result is :too_late) == (lifecycle.outcome is not none)
@@ -106,6 +107,7 @@ fn Machine.unwind(edit self, thread: Thread, outcome: Outcome) -> (Action, Effec
   claim @spares_all_but(old self, thread)
   claim @keeps_order(old self)
   claim @shows_turn(old self, thread, result.0, result.1)
+  claim @has_effect(old self, thread, result.0, result.1)
   claim @follows_script(old self, thread, result.0, result.1)
 
   if @run_cleanup(thread) is some(turn) { return turn }

@@ -36,6 +36,7 @@ fn Machine.signal(edit self, condition: Condition) -> Thread? {
 
 fn Machine.broadcast(edit self, condition: Condition) {
   claim @keeps_order(old self)
+  claim @has_broadcast(old self, condition)
 
   while @board.first(:condition(condition)) is some(waiter) {
     invariant @board.last_ticket() >= (old @board).last_ticket()
@@ -44,7 +45,8 @@ fn Machine.broadcast(edit self, condition: Condition) {
         @board.ticket(thread) == (old @board).ticket(thread)
       } else {
         (old self).status_of(thread) == :waiting(condition)
-          and @status_of(thread) is :relocking(_, _) | :woken(_, _)
+          and (@status_of(thread) == :relocking(condition, :broadcast)
+            or @status_of(thread) == :woken(condition, :broadcast))
           and @board.ticket(thread) > (old @board).last_ticket()
       }
     }

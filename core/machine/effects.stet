@@ -1,0 +1,122 @@
+// What each cleanup, destructor or step is claimed to do. None of this is compiled.
+
+part of machine
+
+// An action does what its deed says, and asks nobody else to stop. One that's refused does nothing.
+spec fn Machine.has_effect(
+  self,
+  before: Machine,
+  thread: Thread,
+  action: Action,
+  effect: Effect,
+) -> Bool {
+  deed = before.deed_of(action)
+  (if deed is some(cleanup) { @carries_out(before, thread, cleanup, effect) })
+    and (every other: Thread { deed == :cancel(other) or @has_same_request(before, other) })
+    and if effect is :refused(_) { @shares_the_same(before, thread) }
+}
+
+// The cleanup that an action runs, or that does the same as its step.
+spec fn Machine.deed_of(self, action: Action) -> Cleanup? {
+  match action {
+    :cleanup(cleanup) => cleanup
+    :destroy(local, _) => (try @script.locals.get(Int(local))).destructor
+    :step(:work(number)) => :work(number)
+    :step(:lock(lock)) => :lock(lock)
+    :step(:unlock(lock)) => :unlock(lock)
+    :step(:signal(condition)) => :signal(condition)
+    :step(:broadcast(condition)) => :broadcast(condition)
+    :step(:produce(pool)) => :produce(pool)
+    :step(:release(pool)) => :release(pool)
+    :step(:consume(pool)) => :consume(pool)
+    :step(:join(target)) => :join(target)
+    :step(:cancel(target)) => :cancel(target)
+    :step(_) | :resume | :finish(_) => none
+  }
+}
+
+spec fn Machine.carries_out(
+  self,
+  before: Machine,
+  thread: Thread,
+  deed: Cleanup,
+  effect: Effect,
+) -> Bool {
+  match deed {
+    :work(_) => effect == :done and @shares_the_same(before, thread)
+    :lock(lock) if before.holds(thread, lock) => effect == :refused(:lock_already_held)
+    :lock(lock) if before.owner_of(lock) is none => effect == :done and @holds(thread, lock)
+    :lock(lock) => effect == :slept and @status_of(thread) == :locking(lock)
+    :unlock(lock) if not before.holds(thread, lock) => effect == :refused(:lock_not_held)
+    :unlock(lock) => effect == :done and @has_handed_on(before, lock)
+    :signal(condition) => effect == :done and @has_signaled(before, condition)
+    :broadcast(condition) => effect == :done and @has_broadcast(before, condition)
+    :produce(pool) => effect == :done and @has_offered(before, pool)
+    :release(pool) | :consume(pool) if before.held_of(thread, pool) == 0 =>
+      effect == :refused(:unit_not_held)
+    :release(pool) =>
+      effect == :done and @holds_one_less(before, thread, pool) and @has_offered(before, pool)
+    :consume(pool) => effect == :done and @holds_one_less(before, thread, pool)
+    :join(target) if target == thread => effect == :refused(:joins_itself)
+    // `follows_script` says when a join is canceled, and that a cleanup never is.
+    :join(_) if effect == :canceled => true
+    :join(target) if before.status_of(target) is :finished =>
+      effect is :joined(outcome) and before.lifecycle_of(target).outcome == outcome
+    :join(target) => effect == :slept and @status_of(thread) == :joining(target)
+    :cancel(target) => effect == :done
+      and (@lifecycle_of(target).is_requested or @lifecycle_of(target).outcome is not none)
+  }
+}
+
+spec fn Machine.has_handed_on(self, before: Machine, lock: Lock) -> Bool {
+  heir = @owner_of(lock) else return before.is_empty(:lock(lock))
+  before.board.is_first(heir, :lock(lock)) and is_ready(@status_of(heir))
+}
+
+spec fn Machine.has_signaled(self, before: Machine, condition: Condition) -> Bool {
+  before.is_empty(:condition(condition)) or any heir: Thread {
+    before.board.is_first(heir, :condition(condition)) and signal_of(@status_of(heir)) == condition
+  }
+}
+
+spec fn Machine.has_broadcast(self, before: Machine, condition: Condition) -> Bool {
+  every waiter: Thread {
+    if before.status_of(waiter) == :waiting(condition) {
+      @status_of(waiter) == :relocking(condition, :broadcast)
+        or @status_of(waiter) == :woken(condition, :broadcast)
+    }
+  }
+}
+
+spec fn Machine.has_offered(self, before: Machine, pool: Pool) -> Bool {
+  if before.is_empty(:pool(pool)) { return @available_of(pool) == before.available_of(pool) + 1 }
+  any heir: Thread {
+    before.board.is_first(heir, :pool(pool)) and @status_of(heir) == :granted(pool)
+  }
+}
+
+spec fn Machine.holds_one_less(self, before: Machine, thread: Thread, pool: Pool) -> Bool {
+  @held_of(thread, pool) == before.held_of(thread, pool) - 1
+}
+
+spec fn Machine.has_same_request(self, before: Machine, thread: Thread) -> Bool {
+  @lifecycle_of(thread).is_requested == before.lifecycle_of(thread).is_requested
+}
+
+// No lock or unit has moved, and no other thread has been woken.
+spec fn Machine.shares_the_same(self, before: Machine, thread: Thread) -> Bool {
+  @owners.items == before.owners.items
+    and @available_units.items == before.available_units.items
+    and identical(@held_units, before.held_units)
+    and every other: Thread {
+      other == thread or @status_of(other) == before.status_of(other)
+    }
+}
+
+spec fn Machine.is_empty(self, queue: Queue) -> Bool {
+  every thread: Thread { @board.queue_of(thread) != queue }
+}
+
+spec fn Machine.held_of(self, thread: Thread, pool: Pool) -> Int {
+  @held_units.get((thread, pool)) else 0
+}
