@@ -107,6 +107,7 @@ pub fn Machine.step(edit self, thread: Thread) -> ignorable Event? {
   claim @keeps_order(old self)
   claim if result is some(event) { @shows_turn(old self, thread, event.action, event.effect) }
   claim if result is some(event) { @has_effect(old self, thread, event.action, event.effect) }
+  claim if result is some(event) { @conserves_units(old self, event.action, event.effect) }
   claim if result is some(event) {
     event.thread == thread
       and if was is :running {
@@ -155,6 +156,10 @@ fn Machine.resume(edit self, thread: Thread, status: Status) -> Effect {
   claim @keeps_order(old self)
   claim @shows_turn(old self, thread, :resume, result)
   claim @has_effect(old self, thread, :resume, result)
+  claim every pool: Pool {
+    @units_of(pool) == (old self).units_of(pool) + Int(status == :granted(pool))
+  }
+
   claim @stays_in_step(old self, thread)
 
   match status {
@@ -183,6 +188,7 @@ fn Machine.advance(edit self, thread: Thread) -> (Action, Effect) {
   claim @keeps_order(old self)
   claim @shows_turn(old self, thread, result.0, result.1)
   claim @has_effect(old self, thread, result.0, result.1)
+  claim @conserves_units(old self, result.0, result.1)
   claim @follows_script(old self, thread, result.0, result.1)
 
   if @outcome(thread) is some(outcome) { return @unwind(thread, outcome) }
@@ -205,6 +211,7 @@ fn Machine.perform(edit self, thread: Thread, step: Step) -> Effect {
   claim @keeps_order(old self)
   claim @shows_turn(old self, thread, :step(step), result)
   claim @has_effect(old self, thread, :step(step), result)
+  claim @conserves_units(old self, :step(step), result)
   claim @stays_in_step(old self, thread)
   claim (result == :canceled) == stops
   claim stops or @lifecycle_of(thread).outcome == was.outcome

@@ -15,6 +15,7 @@ pub fn Machine.cancel(edit self, thread: Thread) -> ignorable Delivery {
   claim never allocates
   claim every other: Thread { @spares(old self, other) }
   claim @keeps_order(old self)
+  claim @has_same_units(old self)
 
   // A canceled thread is out of its wait queue, and has no wakeup. Otherwise nobody moves.
   claim if is_due {
@@ -108,6 +109,7 @@ fn Machine.unwind(edit self, thread: Thread, outcome: Outcome) -> (Action, Effec
   claim @keeps_order(old self)
   claim @shows_turn(old self, thread, result.0, result.1)
   claim @has_effect(old self, thread, result.0, result.1)
+  claim @conserves_units(old self, result.0, result.1)
   claim @follows_script(old self, thread, result.0, result.1)
 
   if @run_cleanup(thread) is some(turn) { return turn }

@@ -36,9 +36,11 @@ fn Machine.signal(edit self, condition: Condition) -> Thread? {
 
 fn Machine.broadcast(edit self, condition: Condition) {
   claim @keeps_order(old self)
+  claim @has_same_units(old self)
   claim @has_broadcast(old self, condition)
 
   while @board.first(:condition(condition)) is some(waiter) {
+    invariant @has_same_units(old self)
     invariant @board.last_ticket() >= (old @board).last_ticket()
     invariant every thread: Thread {
       if @status_of(thread) == (old self).status_of(thread) {

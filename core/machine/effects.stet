@@ -10,17 +10,40 @@ spec fn Machine.has_effect(
   action: Action,
   effect: Effect,
 ) -> Bool {
-  deed = before.deed_of(action)
+  deed = deed_of(before.script, action)
   (if deed is some(cleanup) { @carries_out(before, thread, cleanup, effect) })
     and (every other: Thread { deed == :cancel(other) or @has_same_request(before, other) })
     and if effect is :refused(_) { @shares_the_same(before, thread) }
 }
 
+// Units only move about, apart from the one that an action produces or consumes.
+spec fn Machine.conserves_units(self, before: Machine, action: Action, effect: Effect) -> Bool {
+  every pool: Pool {
+    @units_of(pool) == before.units_of(pool) + units_gained(@script, pool, action, effect)
+  }
+}
+
+spec fn Machine.has_same_units(self, before: Machine) -> Bool {
+  every pool: Pool { @units_of(pool) == before.units_of(pool) }
+}
+
+// All of a pool's units: those that are available, set aside and held.
+spec fn Machine.units_of(self, pool: Pool) -> Int {
+  @available_of(pool)
+    + @board.statuses.count(status => status == :granted(pool))
+    + @held_units.entry_list().sum(entry => if entry.key.1 == pool { entry.value } else { 0 })
+}
+
+spec fn units_gained(script: Script, pool: Pool, action: Action, effect: Effect) -> Int {
+  deed = deed_of(script, action)
+  Int(deed == :produce(pool)) - Int(deed == :consume(pool) and effect == :done)
+}
+
 // The cleanup that an action runs, or that does the same as its step.
-spec fn Machine.deed_of(self, action: Action) -> Cleanup? {
+spec fn deed_of(script: Script, action: Action) -> Cleanup? {
   match action {
     :cleanup(cleanup) => cleanup
-    :destroy(local, _) => (try @script.locals.get(Int(local))).destructor
+    :destroy(local, _) => (try script.locals.get(Int(local))).destructor
     :step(:work(number)) => :work(number)
     :step(:lock(lock)) => :lock(lock)
     :step(:unlock(lock)) => :unlock(lock)

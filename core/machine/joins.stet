@@ -27,6 +27,7 @@ fn Machine.wake_joiners(edit self, target: Thread) {
   }
 
   claim @board.last_ticket() >= (old @board).last_ticket()
+  claim @has_same_units(old self)
 
   while @board.first(:join(target)) is some(joiner) { @board.move(joiner, :joined(target)) }
 }

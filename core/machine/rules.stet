@@ -34,8 +34,8 @@ spec fn Machine.has_heeded_request(self, thread: Thread) -> Bool {
   }
 }
 
-// A request, or another thread's turn, leaves a thread's cleanups and sections alone, and cancels
-// it only inside a cancellation point.
+// A request, or another thread's turn, leaves a thread's cleanups, sections and units alone, and
+// cancels it only inside a cancellation point.
 spec fn Machine.spares(self, before: Machine, thread: Thread) -> Bool {
   was = before.lifecycle_of(thread)
   now = @lifecycle_of(thread)
@@ -50,6 +50,7 @@ spec fn Machine.spares(self, before: Machine, thread: Thread) -> Bool {
         and is_interruptible(before.status_of(thread))
         and not was.is_cleaning))
     and @spares_locks(before, thread)
+    and every pool: Pool { @held_of(thread, pool) == before.held_of(thread, pool) }
 }
 
 spec fn Machine.spares_all_but(self, before: Machine, thread: Thread) -> Bool {
