@@ -5,6 +5,7 @@ part machine/conditions
 part machine/effects
 part machine/findings
 part machine/joins
+part machine/lemmas
 part machine/locks
 part machine/pools
 part machine/rules
@@ -73,25 +74,48 @@ pub fn Machine.local(self, thread: Thread, local: Local) -> Int? {
 
 // Gives a turn to the next thread, or returns none if all are finished or asleep.
 pub fn Machine.next(edit self) -> ignorable Event? {
+  claim (result is none) == (old self).is_at_rest()
+  claim if result is some(event) { @took_turn(old self, event) } else { identical(self, old self) }
+
+  // Without a seed, the turn goes to the thread that has been ready longest.
+  claim if old @rng is none and result is some(event) {
+    (old @board).is_first(event.thread, :ready)
+  }
+
   if @board.first(:ready) is none { return none }
 
   // Each thread that reaches the front has an even chance of being sent to the back.
   skipped = if edit @rng is some(rng) { rng.next().trailing_zeros() } else { 0 }
   for _ in 0..skipped {
+    invariant @board.statuses == (old @board).statuses
+    invariant @board.last_ticket() >= (old @board).last_ticket()
+    invariant every other: Thread {
+      if skipped == 0 or is_asleep(@status_of(other)) {
+        @board.ticket(other) == (old @board).ticket(other)
+      }
+    }
+
     thread = try @board.first(:ready)
     @board.move(thread, @status(thread))
   }
 
-  @step(try @board.first(:ready))
+  spec shuffled = self
+  event = try @step(try @board.first(:ready))
+  proof shuffle_keeps_turn(old self, shuffled, self, event)
+  event
 }
 
 // Takes turns until all threads are finished or asleep.
 pub fn Machine.run(edit self) {
+  claim @is_at_rest()
+
   while @next() is not none {}
 }
 
 // Does what `run` does, and returns each turn's event.
 pub fn Machine.run_with_trace(edit self) -> List<Event> {
+  claim @is_at_rest()
+
   var events = List<Event>()
   while @next() is some(event) { events.push(event) }
   events
@@ -103,19 +127,7 @@ pub fn Machine.step(edit self, thread: Thread) -> ignorable Event? {
 
   claim (result is not none) == is_ready(was)
   claim if result is none { identical(self, old self) }
-  claim @spares_all_but(old self, thread)
-  claim @keeps_order(old self)
-  claim if result is some(event) { @shows_turn(old self, thread, event.action, event.effect) }
-  claim if result is some(event) { @has_effect(old self, thread, event.action, event.effect) }
-  claim if result is some(event) { @conserves_units(old self, event.action, event.effect) }
-  claim if result is some(event) {
-    event.thread == thread
-      and if was is :running {
-        @follows_script(old self, thread, event.action, event.effect)
-      } else {
-        event.action == :resume and @stays_in_step(old self, thread)
-      }
-  }
+  claim if result is some(event) { event.thread == thread and @took_turn(old self, event) }
 
   // A thread that's canceled in a condition wait does nothing until it has the lock, and then
   // leaves the wait before any cleanup.
@@ -126,23 +138,21 @@ pub fn Machine.step(edit self, thread: Thread) -> ignorable Event? {
   if not status.is_ready() { return none }
   @turns += 1
   @board.move(thread, :running)
+  spec started = self
   (action, effect) = if status is :running {
-    // Going to the back of the ready queue has changed no other queue.
-    prove @board.statuses == (old @board).statuses
-    prove every other: Thread { @board.queue_of(other) == (old @board).queue_of(other) }
-    prove every other: Thread {
-      every queue: Queue {
-        if queue != :ready and @board.is_first(other, queue) { (old @board).is_first(other, queue) }
-      }
-    }
-
     @advance(thread)
   } else {
     (:resume, @resume(thread, status))
   }
 
   if effect is :refused(misuse) { @refusals.push(:refused(thread, action, misuse)) }
-  Event { thread, action, effect }
+  event = Event { thread, action, effect }
+  proof if status is :running {
+    shuffle_keeps_effect(old self, started, self, event)
+    shuffle_keeps_order(old self, started, self)
+  }
+
+  event
 }
 
 // Finishes the wait that a thread was woken from.

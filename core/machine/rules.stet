@@ -34,6 +34,30 @@ spec fn Machine.has_heeded_request(self, thread: Thread) -> Bool {
   }
 }
 
+// Everything that's claimed of one turn, whoever chose its thread.
+spec fn Machine.took_turn(self, before: Machine, event: Event) -> Bool {
+  Event { thread, action, effect } = event
+  was = before.status_of(thread)
+  is_ready(was)
+    and @turns == before.turns + 1
+    and @spares_all_but(before, thread)
+    and @keeps_order(before)
+    and @shows_turn(before, thread, action, effect)
+    and @has_effect(before, thread, action, effect)
+    and @conserves_units(before, action, effect)
+    and (if was is :interrupted or is_leaving_canceled(was) { effect == :canceled })
+    and if was is :running {
+      @follows_script(before, thread, action, effect)
+    } else {
+      action == :resume and @stays_in_step(before, thread)
+    }
+}
+
+// Every thread has finished or is asleep.
+spec fn Machine.is_at_rest(self) -> Bool {
+  every thread: Thread { not is_ready(@status_of(thread)) }
+}
+
 // A request, or another thread's turn, leaves a thread's cleanups, sections and units alone, and
 // cancels it only inside a cancellation point.
 spec fn Machine.spares(self, before: Machine, thread: Thread) -> Bool {
