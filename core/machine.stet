@@ -4,6 +4,7 @@ part machine/cancellation
 part machine/conditions
 part machine/effects
 part machine/findings
+part machine/history
 part machine/joins
 part machine/lemmas
 part machine/locks
@@ -37,13 +38,21 @@ pub type Machine {
   refusals: List<Finding> = [],
   // How many turns the threads have taken in all.
   pub readonly turns: Size = 0,
+  // Every event so far. Only proofs keep this.
+  history: ProofOnly<List<Event>> = proof_only([]),
 }
   claim identical(@board.script, @script)
   claim every thread: Thread { @has_due_lock(thread) }
   claim every thread: Thread { @sleeps_for_a_reason(thread) }
   claim every thread: Thread { @has_heeded_request(thread) }
+  // A new machine matches its history, so every machine does between calls.
+  claim every pub method {
+    if (old self).matches_history() { @matches_history() }
+  }
 
 pub fn Machine.new(take script: Script, schedule: Schedule = :round_robin) -> Machine {
+  claim result.history == [] and result.matches_history()
+
   frozen = Frozen.of(script)
   Machine {
     board: Board(frozen),
@@ -102,22 +111,32 @@ pub fn Machine.next(edit self) -> ignorable Event? {
   spec shuffled = self
   event = try @step(try @board.first(:ready))
   proof shuffle_keeps_turn(old self, shuffled, self, event)
+  proof turn_keeps_history(old self, self, event)
   event
 }
 
 // Takes turns until all threads are finished or asleep.
 pub fn Machine.run(edit self) {
-  claim @is_at_rest()
+  claim @is_at_rest() and (old @history).is_prefix_of(@history)
 
-  while @next() is not none {}
+  while @next() is not none {
+    invariant if (old self).matches_history() { @matches_history() }
+    invariant (old @history).is_prefix_of(@history)
+  }
 }
 
 // Does what `run` does, and returns each turn's event.
 pub fn Machine.run_with_trace(edit self) -> List<Event> {
-  claim @is_at_rest()
+  claim @is_at_rest() and @history == old @history + result
 
   var events = List<Event>()
-  while @next() is some(event) { events.push(event) }
+  while @next() is some(event) {
+    invariant if (old self).matches_history() { @matches_history() }
+    invariant @history == old @history + events
+
+    events.push(event)
+  }
+
   events
 }
 
@@ -147,11 +166,13 @@ pub fn Machine.step(edit self, thread: Thread) -> ignorable Event? {
 
   if effect is :refused(misuse) { @refusals.push(:refused(thread, action, misuse)) }
   event = Event { thread, action, effect }
+  @history = proof_only(@history + [event])
   proof if status is :running {
     shuffle_keeps_effect(old self, started, self, event)
     shuffle_keeps_order(old self, started, self)
   }
 
+  proof turn_keeps_history(old self, self, event)
   event
 }
 

@@ -48,9 +48,24 @@ proof fn shuffle_keeps_order(before: Machine, shuffled: Machine, after: Machine)
 
 proof fn shuffle_keeps_turn(before: Machine, shuffled: Machine, after: Machine, event: Event) {
   require shuffled.is_shuffle_of(before), shuffled.turns == before.turns
+  require shuffled.history == before.history, shuffled.refusals == before.refusals
   require after.took_turn(shuffled, event)
   claim after.took_turn(before, event)
 
   shuffle_keeps_effect(before, shuffled, after, event)
   shuffle_keeps_order(before, shuffled, after)
+}
+
+proof fn turn_keeps_history(before: Machine, after: Machine, event: Event) {
+  require after.took_turn(before, event)
+  claim if before.matches_history() { after.matches_history() }
+
+  prove after.history[..after.history.size - 1] == before.history
+
+  if before.matches_history() {
+    prove every thread: Thread { after.unwinds_in_order(thread) } by {
+      prove before.unwinds_in_order(thread)
+      unfold cleanups_owed(after.history, thread)
+    }
+  }
 }

@@ -39,7 +39,10 @@ spec fn Machine.took_turn(self, before: Machine, event: Event) -> Bool {
   Event { thread, action, effect } = event
   was = before.status_of(thread)
   is_ready(was)
+    and identical(@script, before.script)
     and @turns == before.turns + 1
+    and @history == before.history + [event]
+    and @refusals == before.refusals + refusal_in(event)
     and @spares_all_but(before, thread)
     and @keeps_order(before)
     and @shows_turn(before, thread, action, effect)
