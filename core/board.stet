@@ -16,7 +16,7 @@ pub type Board {
   numbering: Numbering,
   internal readonly script: Frozen<Script>,
 }
-  claim @queues.member_count == @statuses.size
+  claim @queues.member_count == @statuses.size and @statuses.size == @script.threads.size
   claim every index, status in @statuses { @is_queued_for(index, status) }
 
 // Every thread starts out ready, in the script's order.

@@ -45,6 +45,7 @@ pub type Machine {
   claim every thread: Thread { @has_due_lock(thread) }
   claim every thread: Thread { @sleeps_for_a_reason(thread) }
   claim every thread: Thread { @has_heeded_request(thread) }
+  claim every thread: Thread { @has_finished_cleanly(thread) }
   // A new machine matches its history, so every machine does between calls.
   claim every pub method {
     if (old self).matches_history() { @matches_history() }

@@ -14,13 +14,32 @@ pub type Finding =
 // Runs until all threads are finished or asleep, and lists what's wrong by then: the locks and the
 // units that are held, the threads that sleep, and every action that was refused.
 pub fn Machine.run_and_audit(edit self) -> List<Finding> {
+  claim @is_at_rest() and (old @history).is_prefix_of(@history)
+
+  // It lists all that's wrong, and nothing else.
+  claim every finding: Finding {
+    result.has(finding) == (@shows(finding) or @refusals.has(finding))
+  }
+
+  // So a clean audit can be trusted.
+  claim if result.is_empty() { @has_left_nothing() } by { nothing_to_find(self) }
+
   @run()
   @held_locks() + @held_pools() + @sleepers() + @refusals
 }
 
 fn Machine.held_locks(self) -> List<Finding> {
+  claim every finding: Finding {
+    result.has(finding) == (finding is :lock_held(_, _) and @shows(finding))
+  }
+
   var findings = List<Finding>()
   for index, owner in @owners.items {
+    invariant every finding: Finding {
+      findings.has(finding)
+        == (finding is :lock_held(_, lock) and Int(lock) < index and @shows(finding))
+    }
+
     if owner is some(thread) { findings.push(:lock_held(thread, Lock(index))) }
   }
 
@@ -28,14 +47,29 @@ fn Machine.held_locks(self) -> List<Finding> {
 }
 
 fn Machine.held_pools(self) -> List<Finding> {
+  claim every finding: Finding {
+    result.has(finding) == (finding is :units_held(_, _, _) and @shows(finding))
+  }
+
   var entries = @held_units.entry_list().filter(entry => entry.value > 0)
   entries.sort_by(entry => entry.key)
   entries.map(entry => Finding.units_held(entry.key.0, entry.key.1, entry.value))
 }
 
 fn Machine.sleepers(self) -> List<Finding> {
+  claim every finding: Finding {
+    result.has(finding) == (finding is :stuck(_, _) | :missed_wakeup(_, _, _) and @shows(finding))
+  }
+
   var findings = List<Finding>()
   for thread: Thread, _ in @script.threads {
+    invariant every finding: Finding {
+      findings.has(finding)
+        == (finding is :stuck(sleeper, _) | :missed_wakeup(sleeper, _, _)
+          and Int(sleeper) < thread
+          and @shows(finding))
+    }
+
     status = @status(thread)
     if status is :waiting(condition)
         and @awaited_pool(thread) is some(pool)
@@ -47,4 +81,30 @@ fn Machine.sleepers(self) -> List<Finding> {
   }
 
   findings
+}
+
+spec fn Machine.has_left_nothing(self) -> Bool {
+  (every thread: Thread { @status_of(thread) is :finished })
+    and (every lock: Lock { @owner_of(lock) is none })
+    and every pool: Pool { @available_of(pool) == @units_of(pool) }
+}
+
+// Whether a finding is true of the machine as it stands. Refusals are in its history instead.
+spec fn Machine.shows(self, finding: Finding) -> Bool {
+  match finding {
+    :lock_held(thread, lock) => @holds(thread, lock)
+    :units_held(thread, pool, count) => count > 0 and count == @held_of(thread, pool)
+    :stuck(thread, status) =>
+      status is not :finished and status == @status_of(thread) and @unnoticed_pool(thread) is none
+    :missed_wakeup(thread, condition, pool) =>
+      @status_of(thread) == :waiting(condition) and @unnoticed_pool(thread) == pool
+    :refused(_, _, _) => false
+  }
+}
+
+// The pool that a thread sleeps for in `wait_for`, if that has a unit.
+spec fn Machine.unnoticed_pool(self, thread: Thread) -> Pool? {
+  steps = (try @script.threads.get(Int(thread))).steps
+  :wait_for(_, pool) = try steps.get(@lifecycle_of(thread).steps_begun - 1) else return none
+  if @status_of(thread) is :waiting(_) and @available_of(pool) > 0 { pool } else { none }
 }

@@ -34,6 +34,14 @@ spec fn Machine.has_heeded_request(self, thread: Thread) -> Bool {
   }
 }
 
+// A thread that has finished has an outcome, and no cleanups left.
+spec fn Machine.has_finished_cleanly(self, thread: Thread) -> Bool {
+  lifecycle = @lifecycle_of(thread)
+  if @board.statuses.get(Int(thread)) is some(:finished) {
+    lifecycle.outcome is not none and lifecycle.cleanups.is_empty()
+  }
+}
+
 // Everything that's claimed of one turn, whoever chose its thread.
 spec fn Machine.took_turn(self, before: Machine, event: Event) -> Bool {
   Event { thread, action, effect } = event
