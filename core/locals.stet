@@ -26,9 +26,17 @@ pub fn Locals.remove(edit self, thread: Thread, local: Local) -> Int? {
 
 // Removes and returns the newest value that a thread still has.
 pub fn Locals.remove_newest(edit self, thread: Thread) -> (Local, Int)? {
+  claim @count() == (old self).count() - Int(result is not none)
+
   while @order[thread].pop() is some(local) {
+    invariant @count() == (old self).count()
+    decreases @order[thread].size
+
     if @remove(thread, local) is some(value) { return (local, value) }
   }
 
   none
 }
+
+// How many values are set, in all threads together.
+pub spec fn Locals.count(self) -> Int { @values.size }

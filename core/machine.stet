@@ -9,6 +9,7 @@ part machine/joins
 part machine/lemmas
 part machine/locks
 part machine/pools
+part machine/progress
 part machine/rules
 
 import random
@@ -85,6 +86,7 @@ pub fn Machine.local(self, thread: Thread, local: Local) -> Int? {
 // Gives a turn to the next thread, or returns none if all are finished or asleep.
 pub fn Machine.next(edit self) -> ignorable Event? {
   claim (result is none) == (old self).is_at_rest()
+  claim result is none or @is_nearer_the_end(old self)
   claim if result is some(event) { @took_turn(old self, event) } else { identical(self, old self) }
 
   // Without a seed, the turn goes to the thread that has been ready longest.
@@ -112,28 +114,33 @@ pub fn Machine.next(edit self) -> ignorable Event? {
   spec shuffled = self
   event = try @step(try @board.first(:ready))
   proof shuffle_keeps_turn(old self, shuffled, self, event)
+  proof turn_makes_progress(old self, self, event)
   proof turn_keeps_history(old self, self, event)
   event
 }
 
 // Takes turns until all threads are finished or asleep.
 pub fn Machine.run(edit self) {
+  claim terminates
   claim @is_at_rest() and (old @history).is_prefix_of(@history)
 
   while @next() is not none {
     invariant if (old self).matches_history() { @matches_history() }
     invariant (old @history).is_prefix_of(@history)
+    decreases (@work_left(), @wakeups_left())
   }
 }
 
 // Does what `run` does, and returns each turn's event.
 pub fn Machine.run_with_trace(edit self) -> List<Event> {
+  claim terminates
   claim @is_at_rest() and @history == old @history + result
 
   var events = List<Event>()
   while @next() is some(event) {
     invariant if (old self).matches_history() { @matches_history() }
     invariant @history == old @history + events
+    decreases (@work_left(), @wakeups_left())
 
     events.push(event)
   }
@@ -188,6 +195,7 @@ fn Machine.resume(edit self, thread: Thread, status: Status) -> Effect {
   claim @keeps_order(old self)
   claim @shows_turn(old self, thread, :resume, result)
   claim @has_effect(old self, thread, :resume, result)
+  claim @wakeups_left() <= (old self).wakeups_left()
   claim every pool: Pool {
     @units_of(pool) == (old self).units_of(pool) + Int(status == :granted(pool))
   }

@@ -40,6 +40,7 @@ fn Machine.broadcast(edit self, condition: Condition) {
   claim @has_broadcast(old self, condition)
 
   while @board.first(:condition(condition)) is some(waiter) {
+    decreases @board.statuses.count(status => status == :waiting(condition))
     invariant @has_same_units(old self)
     invariant @board.last_ticket() >= (old @board).last_ticket()
     invariant every thread: Thread {

@@ -13,6 +13,7 @@ spec fn Machine.has_effect(
   deed = deed_of(before.script, action)
   (if deed is some(cleanup) { @carries_out(before, thread, cleanup, effect) })
     and (every other: Thread { deed == :cancel(other) or @has_same_request(before, other) })
+    and @counts_locals(before, action)
     and if effect is :refused(_) { @shares_the_same(before, thread) }
 }
 

@@ -14,6 +14,7 @@ pub type Finding =
 // Runs until all threads are finished or asleep, and lists what's wrong by then: the locks and the
 // units that are held, the threads that sleep, and every action that was refused.
 pub fn Machine.run_and_audit(edit self) -> List<Finding> {
+  claim terminates
   claim @is_at_rest() and (old @history).is_prefix_of(@history)
 
   // It lists all that's wrong, and nothing else.

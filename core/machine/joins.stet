@@ -29,5 +29,9 @@ fn Machine.wake_joiners(edit self, target: Thread) {
   claim @board.last_ticket() >= (old @board).last_ticket()
   claim @has_same_units(old self)
 
-  while @board.first(:join(target)) is some(joiner) { @board.move(joiner, :joined(target)) }
+  while @board.first(:join(target)) is some(joiner) {
+    decreases @board.statuses.count(status => status == :joining(target))
+
+    @board.move(joiner, :joined(target))
+  }
 }

@@ -7,6 +7,7 @@ spec fn Machine.is_shuffle_of(self, before: Machine) -> Bool {
   identical(@script, before.script)
     and @board.statuses == before.board.statuses
     and identical(@lifecycles, before.lifecycles)
+    and identical(@locals, before.locals)
     and @owners.items == before.owners.items
     and @available_units.items == before.available_units.items
     and identical(@held_units, before.held_units)

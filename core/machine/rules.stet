@@ -60,7 +60,9 @@ spec fn Machine.took_turn(self, before: Machine, event: Event) -> Bool {
     and if was is :running {
       @follows_script(before, thread, action, effect)
     } else {
-      action == :resume and @stays_in_step(before, thread)
+      action == :resume
+        and @stays_in_step(before, thread)
+        and @wakeups_left() < before.wakeups_left()
     }
 }
 
@@ -169,6 +171,7 @@ spec fn Machine.follows_script(
   now = @lifecycle_of(thread)
   step = before.next_step(thread)
     else return action is :cleanup(_) | :destroy(_, _) | :finish(_)
+      and now.steps_begun == was.steps_begun
       and now.outcome == (was.outcome else :completed)
       and (if action is :finish(outcome) { now.outcome == outcome })
       and effect != :canceled
