@@ -54,6 +54,15 @@ pub type Machine {
 
 pub fn Machine.new(take script: Script, schedule: Schedule = :round_robin) -> Machine {
   claim result.history == [] and result.matches_history()
+  claim identical(result.script, Frozen.of(script))
+
+  // Every thread is ready for its first step, and no lock is held.
+  claim every thread: Thread {
+    identical(result.lifecycle_of(thread), Lifecycle())
+      and (result.status_of(thread) is :running) == (Int(thread) < script.threads.size)
+  }
+
+  claim every lock: Lock { result.owner_of(lock) is none }
 
   frozen = Frozen.of(script)
   Machine {

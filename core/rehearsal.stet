@@ -36,9 +36,19 @@ pub fn Rehearsal.new(
   target: Thread,
   schedule: Schedule = :round_robin,
 ) -> Rehearsal {
+  claim result.target == target and skips_no_step(result.trials) and result.trials.size > 0
+
   var machine = Machine(script, schedule), trials = List<Trial>()
   var ending = end_with_request(machine, target)
   while machine.outcome(target) is none {
+    invariant skips_no_step(trials)
+    invariant if trials.last() is some(last) {
+      machine.outcome(target) is not none
+        or 0 <= machine.steps_begun(target) - last.steps_begun <= 1
+    } else {
+      machine.outcome(target) is none and machine.steps_begun(target) == 0
+    }
+
     if machine.turns > ending.same_until { ending = end_with_request(machine, target) }
     trial = Trial {
       turn: machine.turns,
@@ -53,6 +63,13 @@ pub fn Rehearsal.new(
   }
 
   Rehearsal { target, baseline: machine.run_and_audit(), trials }
+}
+
+// The trials begin before the target's first step, and each is in the same step or the next.
+spec fn skips_no_step(trials: [Trial]) -> Bool {
+  (if trials.first() is some(first) { first.steps_begun == 0 }) and every at in 1..trials.size {
+    0 <= trials[at].steps_begun - trials[at - 1].steps_begun <= 1
+  }
 }
 
 fn Trial.repeats(self, other: Trial) -> Bool {
