@@ -1,4 +1,4 @@
-import orderly { Machine, Narrator, Script }
+import orderly { Machine, Narrator, Rehearsal, Script }
 
 test "events and findings are told with the script's names" {
   var script = Script()
@@ -21,4 +21,17 @@ test "events and findings are told with the script's names" {
 
   expect machine.run_and_audit().map(finding => narrator.finding(finding))
     == ["bo is stuck waiting to acquire jobs", "ann: release(jobs), refused because it holds none"]
+}
+
+test "a rehearsal is told with every finding, however many there are" {
+  var script = Script(), lines = ""
+  ann = script.add_thread("ann")
+  for number in 0..300 {
+    lock = script.add_lock("door {number}")
+    _ = script.add_thread("bo", [:lock(lock)])
+    lines.add("\n  bo still holds door {number}")
+  }
+
+  expect Narrator(script).rehearsal(Rehearsal(script, ann))
+    == "With no request:{lines}\nCancel ann before it starts:{lines}"
 }

@@ -1,4 +1,4 @@
-import orderly { Machine, Rehearsal, Schedule, Script, Thread, Trial }
+import orderly { Machine, Rehearsal, Schedule, Script, Step, Thread, Trial }
 import random
 import ./samples { sample, thread_count }
 
@@ -59,6 +59,17 @@ test "a request that can never be acted on is reported" {
   for trial in trials {
     expect trial.outcome is none and trial.findings == [:stuck(ann, :acquiring(jobs))]
   }
+}
+
+test "a rehearsal finds a leak at the end of a long script" {
+  var script = Script()
+  buffers = script.add_pool("buffers", 1)
+  ann = script.add_thread("ann", List.filled(70_000, Step.test_cancel))
+  script.add_steps(ann, [:acquire(buffers), :test_cancel, :release(buffers)])
+  trials = Rehearsal(script, ann).trials
+  expect trials.size == 70_004
+  expect trials.filter(trial => not trial.findings.is_empty()).map(trial => trial.steps_begun)
+    == [70_000, 70_001]
 }
 
 // Starts a new machine for every turn, with no forks and no shortcuts.
