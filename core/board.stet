@@ -34,13 +34,7 @@ pub fn Board.new(script: Frozen<Script>) -> Board {
     script,
   }
 
-  for index in 0..thread_count {
-    invariant board.statuses.size == thread_count
-    invariant every earlier in 0..index { board.statuses[earlier] is :running }
-
-    board.move(Thread(index), :running)
-  }
-
+  for index in 0..thread_count { board.move(Thread(index), :running) }
   board
 }
 

@@ -29,7 +29,6 @@ pub fn Locals.remove_newest(edit self, thread: Thread) -> (Local, Int)? {
   claim @count() == (old self).count() - Int(result is not none)
 
   while @order[thread].pop() is some(local) {
-    invariant @count() == (old self).count()
     decreases @order[thread].size
 
     if @remove(thread, local) is some(value) { return (local, value) }

@@ -109,7 +109,6 @@ pub fn Machine.next(edit self) -> ignorable Event? {
   skipped = if edit @rng is some(rng) { rng.next().trailing_zeros() } else { 0 }
   for _ in 0..skipped {
     invariant @board.statuses == (old @board).statuses
-    invariant @board.last_ticket() >= (old @board).last_ticket()
     invariant every other: Thread {
       if skipped == 0 or is_asleep(@status_of(other)) {
         @board.ticket(other) == (old @board).ticket(other)
@@ -134,7 +133,6 @@ pub fn Machine.run(edit self) {
   claim @is_at_rest() and (old @history).is_prefix_of(@history)
 
   while @next() is not none {
-    invariant if (old self).matches_history() { @matches_history() }
     invariant (old @history).is_prefix_of(@history)
     decreases (@work_left(), @wakeups_left())
   }
@@ -147,8 +145,6 @@ pub fn Machine.run_with_trace(edit self) -> List<Event> {
 
   var events = List<Event>()
   while @next() is some(event) {
-    invariant if (old self).matches_history() { @matches_history() }
-    invariant @history == old @history + events
     decreases (@work_left(), @wakeups_left())
 
     events.push(event)

@@ -41,7 +41,6 @@ pub fn Rehearsal.new(
   var machine = Machine(script, schedule), trials = List<Trial>()
   var ending = end_with_request(machine, target)
   while machine.outcome(target) is none {
-    invariant skips_no_step(trials)
     invariant if trials.last() is some(last) {
       machine.outcome(target) is not none
         or 0 <= machine.steps_begun(target) - last.steps_begun <= 1

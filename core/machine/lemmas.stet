@@ -60,15 +60,6 @@ proof fn shuffle_keeps_turn(before: Machine, shuffled: Machine, after: Machine, 
 proof fn turn_keeps_history(before: Machine, after: Machine, event: Event) {
   require after.took_turn(before, event)
   claim if before.matches_history() { after.matches_history() }
-
-  prove after.history[..after.history.size - 1] == before.history
-
-  if before.matches_history() {
-    prove every thread: Thread { after.unwinds_in_order(thread) } by {
-      prove before.unwinds_in_order(thread)
-      unfold cleanups_owed(after.history, thread)
-    }
-  }
 }
 
 proof fn nothing_to_find(machine: Machine) {

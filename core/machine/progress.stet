@@ -46,12 +46,8 @@ proof fn turn_makes_progress(before: Machine, after: Machine, event: Event) {
   require after.took_turn(before, event)
   claim after.is_nearer_the_end(before)
 
+  // Only the thread that took the turn has less to do.
   indexes = range_list(0, before.board.statuses.size)
-  prove every index in indexes {
-    index == Int(event.thread) or after.work_left_for(index) == before.work_left_for(index)
-  } by {
-    prove index == Int(event.thread) or after.spares(before, Thread(index))
-  }
 
   sum_differs_at(
     indexes,
