@@ -52,6 +52,9 @@ pub fn Machine.cancel(edit self, thread: Thread) -> ignorable Delivery {
     }
   }
 
+  // A thread that was ready keeps its place in line.
+  claim if is_ready(was) { @board.ticket(thread) == (old @board).ticket(thread) }
+
   // Nobody else loses or gains a wakeup.
   claim every other: Thread {
     other == thread
