@@ -155,7 +155,7 @@ pub fn Machine.run_with_trace(edit self) -> List<Event> {
 
 // Gives a turn to a thread of the caller's choice, or returns none if it's finished or asleep.
 pub fn Machine.step(edit self, thread: Thread) -> ignorable Event? {
-  spec was = (old self).status(thread)
+  spec was = (old self).status_of(thread)
 
   claim (result is not none) == is_ready(was)
   claim if result is none { identical(self, old self) }
@@ -185,12 +185,24 @@ pub fn Machine.step(edit self, thread: Thread) -> ignorable Event? {
     shuffle_keeps_order(old self, started, self)
   }
 
-  proof turn_keeps_history(old self, self, event)
+  // The proof is much quicker when it takes the largest parts of `took_turn` one at a time.
+  proof {
+    prove (old self).has_heeded_request(thread)
+    prove @spares_all_but(old self, thread)
+    prove @keeps_order(old self)
+    prove @shows_turn(old self, thread, action, effect)
+    prove @has_effect(old self, thread, action, effect)
+    prove @conserves_units(old self, action, effect)
+    turn_keeps_history(old self, self, event)
+  }
+
   event
 }
 
 // Finishes the wait that a thread was woken from.
 fn Machine.resume(edit self, thread: Thread, status: Status) -> Effect {
+  spec was = (old self).lifecycle_of(thread)
+
   proved require @status_of(thread) is :running
   proved require if status is :interrupted | :woken(_, :cancel) {
     @lifecycle_of(thread).outcome == :canceled
@@ -206,6 +218,10 @@ fn Machine.resume(edit self, thread: Thread, status: Status) -> Effect {
   }
 
   claim @stays_in_step(old self, thread)
+  claim if was.is_cleaning or not must_stop(was) {
+    @lifecycle_of(thread).outcome == was.outcome
+      and (result == :canceled) == (status is :interrupted | :woken(_, :cancel))
+  }
 
   match status {
     :woken(_, :cancel) | :interrupted => :canceled

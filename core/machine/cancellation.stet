@@ -5,7 +5,7 @@ part of machine
 // Asks a thread to stop, in constant time. Unless it's in a protected section, it's canceled at
 // once if it's inside a cancellation point, and otherwise when it reaches one.
 pub fn Machine.cancel(edit self, thread: Thread) -> ignorable Delivery {
-  spec was = (old self).status(thread)
+  spec was = (old self).status_of(thread)
   spec lifecycle = (old @lifecycles)[thread]
   spec is_due = lifecycle.outcome is none
     and lifecycle.open_sections == 0

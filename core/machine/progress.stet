@@ -48,7 +48,6 @@ proof fn turn_makes_progress(before: Machine, after: Machine, event: Event) {
 
   // Only the thread that took the turn has less to do.
   indexes = range_list(0, before.board.statuses.size)
-
   sum_differs_at(
     indexes,
     Int(event.thread),

@@ -1,4 +1,5 @@
-// The terms in which the claims on `cancel` and `step` are written. None of this is compiled.
+// The terms in which the claims on a machine, its requests and its turns are written. None of this
+// is compiled.
 
 part of machine
 
@@ -56,11 +57,13 @@ spec fn Machine.took_turn(self, before: Machine, event: Event) -> Bool {
     and @shows_turn(before, thread, action, effect)
     and @has_effect(before, thread, action, effect)
     and @conserves_units(before, action, effect)
-    and (if was is :interrupted or is_leaving_canceled(was) { effect == :canceled })
     and if was is :running {
       @follows_script(before, thread, action, effect)
     } else {
+      // Resuming never cancels a thread, which would swallow the wakeup that it was given.
       action == :resume
+        and @lifecycle_of(thread).outcome == before.lifecycle_of(thread).outcome
+        and (effect == :canceled) == (was is :interrupted | :woken(_, :cancel))
         and @stays_in_step(before, thread)
         and @wakeups_left() < before.wakeups_left()
     }
