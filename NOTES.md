@@ -13,6 +13,9 @@ SPEC.md is silent on these. Each follows POSIX threads with deferred cancellatio
 4. My thread is canceled only on request, at a cancellation point, and never in a protected section.
 5. Canceling a sleeper takes the same time however many others sleep, and they keep their order.
 6. A rehearsal misses no step, and lists everything that was left held.
+7. A request that has to wait is acted on at my thread's next cancellation point outside a protected section.
+8. My thread is never left waiting for a lock that's free.
+9. No unit appears or vanishes, except by `produce` and `consume`.
 
 ## Other rules
 - All threads start together, in the order that they were added. Scripts have no loops, branches or timers, so every run ends.

@@ -87,15 +87,33 @@ A request unlinks its sleeper from a doubly linked queue, with no loop. On one c
 
 ## What's proved, and what's tested
 
-These are proved of every `cancel` and every turn that returns, for any script:
+These are proved for any script, of every request and every turn, whether `step` or `next` takes it. `run` and the calls like it are loops of `next`.
+
+**Cleanups**
 - A registered cleanup starts at most once, and only when it's the newest. A thread finishes only when each has been started or dismissed.
+- A cleanup or a destructor does what the table says, and so does the step of the same name. If it's misused, it's refused, and no lock or unit moves. For a `lock` or a `join` that has to sleep, the proof goes as far as the thread's joining the right queue.
+
+**Requests**
+- A thread is canceled only on request, only at a cancellation point, and never while it has a protected section open.
+- A request cancels an unprotected thread at once if it's inside a cancellation point. One that has to wait is kept, and is acted on at the next cancellation point outside a protected section. Until then the thread takes its steps in order.
 - A thread that's canceled in a condition wait takes no turn until it has the lock back, and keeps the lock as it leaves the wait.
-- A canceled thread's signal goes to another waiter, if there is one. A unit that was set aside for it goes to another waiter, or else back to the pool. A request takes no wakeup from anyone else.
-- No thread is canceled while it has a protected section open.
+- A canceled thread's signal goes to the longest waiter, if there is one. A unit that was set aside for it goes to the longest waiter, or else back to the pool. A request takes no wakeup from anyone else.
 - A request allocates no memory.
 
-The queues underneath are proved to be first in, first out, whoever leaves them.
+**Sleepers and units**
+- Sleepers keep their order, and a newcomer goes behind them. Nobody leaves a queue ahead of an earlier sleeper, except by being canceled.
+- Nobody sleeps for a lock that's free or is its own, to acquire from a pool that has a unit, or to join a thread that has finished. A lock's owner may still never unlock it, which an audit reports.
+- A pool's units that are available, set aside and held add up to those given and produced, less those consumed.
 
-The rest is only tested. That includes what each step and cleanup does, joins, thread-local values, acting on a request that had to wait, and the audit, which are compared with a plain model on thousands of random scripts. Rehearsals are compared with canceling a new run at every turn. Constant time is measured, and isn't proved.
+**Runs**
+- Every run ends, and only when no thread can move. `run_with_trace` returns each of its events.
+- An audit lists every held lock and unit, stuck thread, missed wakeup and refusal, and nothing else. If it's empty, every thread has finished, every lock is free, and every unit that wasn't consumed is back in its pool.
+- A rehearsal's trials begin before the target's first step, and skip none up to the last trial. It's clean exactly when neither its baseline nor any trial has a finding.
 
-A handle that's out of range is caught at run time, by a panic. One from another script that happens to be in range isn't caught.
+The proofs are about calls that return. That a call with valid handles doesn't panic is only tested, and so is the rest:
+- Thread-local values and the order of their destructors, what `acquire` and the waits do when they aren't canceled, the outcome that a sleeping joiner learns, the order of the threads that one broadcast wakes, and the order of an audit's list. These, and the methods that read a machine, are compared with a plain model on thousands of random scripts.
+- That a rehearsal goes on to the target's last step, and that each trial has the right findings. Rehearsals are compared with canceling a new run at every turn.
+- Building a script, the order in which the schedules run threads, and the narrator's words.
+- Constant time. [test/constant_time.stet](test/constant_time.stet), which `stet test --scripts` runs, fails if a request takes 20 times as long in a machine with 200 times the threads.
+
+A handle that's out of range is caught at run time, by a panic in the script, machine or rehearsal that's given it. One from another script that happens to be in range isn't caught.
