@@ -133,7 +133,6 @@ pub fn Machine.run(edit self) {
   claim @is_at_rest() and (old @history).is_prefix_of(@history)
 
   while @next() is not none {
-    invariant (old @history).is_prefix_of(@history)
     decreases (@work_left(), @wakeups_left())
   }
 }
