@@ -73,3 +73,24 @@ test "a unit can be given up only once" {
   expect effects(run_alone(edit machine, sender))[2..4] == [:done, :refused(:unit_not_held)]
   expect machine.available(letters) == 1
 }
+
+// Ann sleeps in `acquire` and Bo in `wait_for`. Whoever adds a letter or puts it back also signals.
+fn mixed_readers() -> Script {
+  var script = Script()
+  _ = script.add_condition("has_mail", script.add_lock("mailbox"))
+  _ = script.add_pool("letters")
+  putting_back: List<Step> = [:release(letters), :signal(has_mail)]
+  _ = script.add_thread("ann", [Step.acquire(letters)] + putting_back + [:test_cancel])
+  _ = script.add_thread("bo", reader + putting_back)
+  _ = script.add_thread("sender", [:produce(letters), :signal(has_mail)])
+  script
+}
+
+test "a reader that found its letter set aside for a canceled thread still gets it" {
+  var machine = Machine(mixed_readers())
+  for thread in [ann, bo, sender, bo] { run_alone(edit machine, thread) }
+  expect machine.status(ann) == :granted(letters) and machine.status(bo) == :waiting(has_mail)
+  machine.cancel(ann)
+  expect machine.run_and_audit() == []
+  expect machine.outcome(ann) == :canceled and machine.outcome(bo) == :completed
+}
