@@ -52,6 +52,11 @@ pub fn Machine.cancel(edit self, thread: Thread) -> ignorable Delivery {
     }
   }
 
+  // Nobody is left asleep beside a unit that it's waiting for, unless it already was.
+  claim every other: Thread {
+    @unnoticed_pool(other) is none or @unnoticed_pool(other) == (old self).unnoticed_pool(other)
+  }
+
   // A thread that was ready keeps its place in line.
   claim if is_ready(was) { @board.ticket(thread) == (old @board).ticket(thread) }
 
