@@ -20,7 +20,7 @@ SPEC.md is silent on these. Each follows POSIX threads with deferred cancellatio
 ## Other rules
 - All threads start together, in the order that they were added. Scripts have no loops, branches or timers, so every run ends.
 - A misused step, such as unlocking a lock that isn't held, changes nothing. The thread goes on, and the audit lists it.
-- A thread that has been woken is still inside its wait until its next turn, and a request in between cancels it.
+- A thread that has been woken is still inside its wait until its next turn, and a request in between cancels it. But if its unit would go back to a pool that someone sleeps for in `wait_for`, the thread takes the unit, and the request waits.
 - A signal that's passed on goes to whoever has waited longest by then, even if they began after it was sent. With no waiter it's dropped. A broadcast is never passed on.
 - A request has no effect on a thread that's already unwinding.
 - Any number of threads may join one thread, any number of times.

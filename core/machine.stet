@@ -18,6 +18,7 @@ import ./events { Action, Delivery, Effect, Event, Misuse, Outcome, Status, Wake
 import ./lifecycle { Lifecycle }
 import ./locals { Locals }
 import ./script { Cleanup, Condition, Local, Lock, Pool, Script, Step, Thread }
+import ./watchers { Watchers }
 
 // How a machine chooses among the threads that are ready.
 pub type Schedule =
@@ -36,6 +37,7 @@ pub type Machine {
   owners: SideTable<Lock, Thread?>,
   available_units: SideTable<Pool, Size>,
   held_units: Map<(Thread, Pool), Size> = Map(),
+  watchers: Watchers,
   refusals: List<Finding> = [],
   // How many turns the threads have taken in all.
   pub readonly turns: Size = 0,
@@ -47,6 +49,7 @@ pub type Machine {
   claim every thread: Thread { @sleeps_for_a_reason(thread) }
   claim every thread: Thread { @has_heeded_request(thread) }
   claim every thread: Thread { @has_finished_cleanly(thread) }
+  claim every thread: Thread { @watchers.pool_of(thread) == @watched_pool(thread) }
   // A new machine matches its history, so every machine does between calls.
   claim every pub method {
     if (old self).matches_history() { @matches_history() }
@@ -72,6 +75,7 @@ pub fn Machine.new(take script: Script, schedule: Schedule = :round_robin) -> Ma
     locals: Locals(frozen.threads.size),
     owners: SideTable.filled(frozen.locks, none),
     available_units: SideTable.filled_by(frozen.pools, pool => Size(pool.units)),
+    watchers: Watchers(frozen.threads.size, frozen.pools.size),
     script: frozen,
   }
 }
@@ -217,7 +221,7 @@ fn Machine.resume(edit self, thread: Thread, status: Status) -> Effect {
   }
 
   claim @stays_in_step(old self, thread)
-  claim if was.is_cleaning or not must_stop(was) {
+  claim if was.is_cleaning or not must_stop(was) or status is :granted(_) {
     @lifecycle_of(thread).outcome == was.outcome
       and (result == :canceled) == (status is :interrupted | :woken(_, :cancel))
   }

@@ -81,9 +81,11 @@ fn Trial.repeats(self, other: Trial) -> Bool {
 type Ending { outcome: Outcome?, findings: List<Finding>, same_until: Size }
 
 fn end_with_request(take machine: Machine, target: Thread) -> Ending {
+  // Whether a request takes back a unit depends on who else is waiting, which any turn can change.
+  is_granted = machine.status(target) is :granted(_)
   var same_until = machine.turns
   machine.cancel(target)
-  while machine.next() is not none and machine.outcome(target) is none {
+  while not is_granted and machine.next() is not none and machine.outcome(target) is none {
     same_until = machine.turns
   }
 

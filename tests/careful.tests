@@ -4,11 +4,11 @@
 import orderly { Machine, Script, Step, Thread }
 import random { Rng }
 
-const borrower_count = 5
+pub const borrower_count = 5
 
 // Borrowers wait for units in either way, and put them back. Whoever adds a unit to a pool wakes
 // those who wait for it. Two pools that share a condition have to do that with a broadcast.
-fn careful_script(edit rng: Rng, pool_count: Size) -> Script {
+pub fn careful_script(edit rng: Rng, pool_count: Size) -> Script {
   var script = Script()
   borrowers = List.filled_by(borrower_count, _ => script.add_thread("borrower"))
   locks = List.filled_by(2, _ => script.add_lock("lock"))

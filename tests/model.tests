@@ -65,6 +65,10 @@ pub fn Model.cancel(edit self, id: Int) -> Delivery {
   if @threads[id].outcome is not none { return :too_late }
   @threads[id].is_asked = true
   step = @threads[id].inside else return :pending
+  if step is :acquire(pool) and @threads[id].has_wakeup and @is_only_watched(pool) {
+    return :pending
+  }
+
   if not @stops(id) { return :pending }
 
   @threads[id].is_interrupted = true
@@ -78,6 +82,20 @@ pub fn Model.cancel(edit self, id: Int) -> Delivery {
   }
 
   if heir is some(other) { :passed_wakeup(Thread(other)) } else { :interrupted }
+}
+
+// Some thread sleeps for the pool in `wait_for`, and none in `acquire`.
+fn Model.is_only_watched(self, pool: Pool) -> Bool {
+  var is_watched = false
+  for thread in @threads {
+    if thread.sleeps_on == :pool(pool) { return false }
+    if thread.sleeps_on is some(:condition(condition))
+        and thread.inside == :wait_for(condition, pool) {
+      is_watched = true
+    }
+  }
+
+  is_watched
 }
 
 pub fn Model.step(edit self, id: Int) -> Event? {

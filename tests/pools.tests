@@ -90,7 +90,7 @@ test "a reader that found its letter set aside for a canceled thread still gets 
   var machine = Machine(mixed_readers())
   for thread in [ann, bo, sender, bo] { run_alone(edit machine, thread) }
   expect machine.status(ann) == :granted(letters) and machine.status(bo) == :waiting(has_mail)
-  machine.cancel(ann)
+  expect machine.cancel(ann) == :pending
   expect machine.run_and_audit() == []
   expect machine.outcome(ann) == :canceled and machine.outcome(bo) == :completed
 }

@@ -1,5 +1,6 @@
 import orderly { Machine, Rehearsal, Schedule, Script, Step, Thread, Trial }
 import random
+import ./careful { borrower_count, careful_script }
 import ./samples { sample, thread_count }
 
 test "a rehearsal finds the steps at which a buffer would leak" {
@@ -99,5 +100,17 @@ test "a rehearsal agrees with canceling a new run at every turn" {
     expect rehearsal.target == target
     expect rehearsal.trials == plain_trials(script, target, schedule)
     expect rehearsal.baseline == undisturbed.run_and_audit()
+  }
+}
+
+// Here a request that has to wait at one turn may be acted on at once at the next.
+test "a rehearsal agrees too where a pool is waited for in both ways" {
+  for seed in 0..300 {
+    var rng = random.new(seed)
+    script = careful_script(edit rng, 1)
+    target = Thread(seed % borrower_count)
+    rehearsal = Rehearsal(script, target, :seeded(seed))
+    expect rehearsal.trials == plain_trials(script, target, :seeded(seed))
+    expect rehearsal.is_clean()
   }
 }

@@ -3,7 +3,8 @@
 part of machine
 
 // Asks a thread to stop, in constant time. Unless it's in a protected section, it's canceled at
-// once if it's inside a cancellation point, and otherwise when it reaches one.
+// once if it's inside a cancellation point, and otherwise when it reaches one. But it first takes a
+// unit that's set aside for it, if that would go back to a pool that a `wait_for` sleeps for.
 pub fn Machine.cancel(edit self, thread: Thread) -> ignorable Delivery {
   spec was = (old self).status_of(thread)
   spec lifecycle = (old @lifecycles)[thread]
@@ -11,6 +12,7 @@ pub fn Machine.cancel(edit self, thread: Thread) -> ignorable Delivery {
     and lifecycle.open_sections == 0
     and not lifecycle.is_cleaning
     and is_interruptible(was)
+    and not (old self).would_strand_unit(thread)
 
   claim never allocates
   claim every other: Thread { @spares(old self, other) }
@@ -68,10 +70,20 @@ pub fn Machine.cancel(edit self, thread: Thread) -> ignorable Delivery {
   }
 
   if @lifecycles[thread].outcome is not none { return :too_late }
+  can_interrupt = @status(thread).is_in_cancellation_point() and not @must_take_unit(thread)
   @lifecycles[thread].request_cancel()
-  if not @board.status(thread).is_in_cancellation_point() { return :pending }
+  if not can_interrupt { return :pending }
   if not @lifecycles[thread].act_on_request() { return :pending }
   if @interrupt(thread) is some(heir) { :passed_wakeup(heir) } else { :interrupted }
+}
+
+// Whether a thread has a unit set aside that nobody is in line for, in a pool that's being watched.
+// The watchers may have spent their wakeups on finding that pool empty, so they'd never learn that
+// the unit was back. Waking them all wouldn't take constant time.
+fn Machine.must_take_unit(self, thread: Thread) -> Bool {
+  @status(thread) is :granted(pool)
+    and @board.first(:pool(pool)) is none
+    and @watchers.is_watched(pool)
 }
 
 // Ends the wait of a thread that has just been canceled. Returns the thread that inherits its

@@ -10,6 +10,7 @@ fn Machine.wait(edit self, thread: Thread, condition: Condition) -> Effect {
   if @owners[lock] != thread { return :refused(:lock_not_held) }
   if @lifecycles[thread].act_on_request() { return :canceled }
   @hand_on_lock(lock)
+  @watchers.set(thread, @awaited_pool(thread))
   @board.move(thread, :waiting(condition))
   :slept
 }
@@ -64,6 +65,7 @@ fn Machine.wake(edit self, waiter: Thread, condition: Condition, wakeup: Wakeup)
   proved require wakeup != :cancel or @lifecycle_of(waiter).outcome == :canceled
 
   lock = @lock_of(condition)
+  @watchers.set(waiter, none)
   if @owners[lock] is none {
     @owners[lock] = waiter
     @board.move(waiter, :woken(condition, wakeup))

@@ -105,7 +105,12 @@ spec fn Machine.shows(self, finding: Finding) -> Bool {
 
 // The pool that a thread sleeps for in `wait_for`, if that has a unit.
 spec fn Machine.unnoticed_pool(self, thread: Thread) -> Pool? {
+  pool = try @watched_pool(thread)
+  if @available_of(pool) > 0 { pool } else { none }
+}
+
+spec fn Machine.watched_pool(self, thread: Thread) -> Pool? {
   steps = (try @script.threads.get(Int(thread))).steps
   :wait_for(_, pool) = try steps.get(@lifecycle_of(thread).steps_begun - 1) else return none
-  if @status_of(thread) is :waiting(_) and @available_of(pool) > 0 { pool } else { none }
+  if @status_of(thread) is :waiting(_) { pool } else { none }
 }

@@ -24,15 +24,24 @@ spec fn Machine.sleeps_for_a_reason(self, thread: Thread) -> Bool {
 }
 
 // No thread stays inside a cancellation point with a request that it's free to act on, and none is
-// on its way out of one without having been canceled.
+// on its way out of one without having been canceled. But one with a unit set aside may have to
+// take it first.
 spec fn Machine.has_heeded_request(self, thread: Thread) -> Bool {
   lifecycle = @lifecycle_of(thread)
   status = @status_of(thread)
   if status is :interrupted or is_leaving_canceled(status) {
     lifecycle.outcome == :canceled
   } else {
-    not (is_interruptible(status) and must_stop(lifecycle) and not lifecycle.is_cleaning)
+    status is :granted(_)
+      or not (is_interruptible(status) and must_stop(lifecycle) and not lifecycle.is_cleaning)
   }
+}
+
+// Canceling the thread would put its unit back in a pool that somebody sleeps for in `wait_for`.
+spec fn Machine.would_strand_unit(self, thread: Thread) -> Bool {
+  @status_of(thread) is :granted(pool)
+    and @is_empty(:pool(pool))
+    and any watcher: Thread { @watched_pool(watcher) == pool }
 }
 
 // A thread that has finished has an outcome, and no cleanups left.
