@@ -13,7 +13,18 @@ const rounds = 5
 const allowed_ratio = 20
 
 // Where the threads are when they're canceled.
-type Stage = running | locking | waiting | relocking | acquiring | granted | joining | joined
+type Stage =
+  | running
+  | locking
+  | waiting
+  | relocking
+  | woken
+  | acquiring
+  | granted
+  // Granted a unit of a pool that the threads behind sleep for in `wait_for`.
+  | watched
+  | joining
+  | joined
 
 // Returns a machine in which the first `count` threads have reached the stage. As many again are
 // behind them, to inherit their wakeups, and as many again have finished.
@@ -25,20 +36,31 @@ fn crowd(stage: Stage, count: Size) -> Machine {
   members = List.filled_by(2 * count, _ => script.add_thread("member"))
   bystanders = List.filled_by(count, _ => script.add_thread("bystander"))
   host = script.add_thread("host")
-  steps: List<Step> = match stage {
-    :running => [:work(0), :work(0), :work(0), :work(0)]
-    :locking => [:lock(door)]
-    :waiting | :relocking => [:lock(door), :wait(bell)]
-    :acquiring | :granted => [:acquire(jobs)]
-    :joining | :joined => [:join(host)]
+  for index, member in members {
+    steps: List<Step> = match stage {
+      :running => [:work(0), :work(0), :work(0), :work(0)]
+      :locking => [:lock(door)]
+      :waiting | :relocking => [:lock(door), :wait(bell)]
+      :woken => {
+        // A woken thread holds its lock, so each needs its own.
+        own_door = script.add_lock("door")
+        own_bell = script.add_condition("bell", own_door)
+        script.add_steps(host, [:signal(own_bell)])
+        [:lock(own_door), :wait(own_bell)]
+      }
+      :watched if index >= count => [:lock(door), :wait_for(bell, jobs)]
+      :acquiring | :granted | :watched => [:acquire(jobs)]
+      :joining | :joined => [:join(host)]
+    }
+
+    script.add_steps(member, steps)
   }
 
-  for member in members { script.add_steps(member, steps) }
   if stage is :relocking {
     script.add_steps(host, List.filled(count, Step.signal(bell)))
   }
 
-  if stage is :granted {
+  if stage is :granted | :watched {
     script.add_steps(host, List.filled(count, Step.produce(jobs)))
   }
 
@@ -47,7 +69,7 @@ fn crowd(stage: Stage, count: Size) -> Machine {
     for _ in 0..3 { machine.step(thread) }
   }
 
-  if stage is :relocking | :granted | :joined {
+  if stage is :relocking | :woken | :granted | :watched | :joined {
     while machine.step(host) is not none {}
   }
 
@@ -56,8 +78,8 @@ fn crowd(stage: Stage, count: Size) -> Machine {
 
 fn is_expected(stage: Stage, delivery: Delivery) -> Bool {
   match stage {
-    :running | :locking => delivery is :pending
-    :waiting | :acquiring | :joining | :joined => delivery is :interrupted
+    :running | :locking | :watched => delivery is :pending
+    :waiting | :woken | :acquiring | :joining | :joined => delivery is :interrupted
     :relocking | :granted => delivery is :passed_wakeup(_)
   }
 }
