@@ -97,6 +97,7 @@ These are proved for any script, of every request and every turn, whether `step`
 - A thread is canceled only on request, only at a cancellation point, and never while it has a protected section open.
 - A request cancels an unprotected thread at once if it's inside a cancellation point, unless that would put a unit back in a pool that someone sleeps for in `wait_for`. One that has to wait is kept, and is acted on at the next cancellation point outside a protected section. Until then the thread takes its steps in order.
 - A thread that's canceled in a condition wait takes no turn until it has the lock back, and keeps the lock as it leaves the wait.
+- A thread keeps the signal or unit that woke it until it resumes or is canceled, whether by the caller or by another thread.
 - A canceled thread's signal goes to the longest waiter, if there is one. A unit that was set aside for it goes to the longest waiter, or else back to the pool. A request takes no wakeup from anyone else, and leaves nobody asleep beside a unit who wasn't already.
 - A request allocates no memory.
 

@@ -8,11 +8,7 @@ part of machine
 pub fn Machine.cancel(edit self, thread: Thread) -> ignorable Delivery {
   spec was = (old self).status_of(thread)
   spec lifecycle = (old @lifecycles)[thread]
-  spec is_due = lifecycle.outcome is none
-    and lifecycle.open_sections == 0
-    and not lifecycle.is_cleaning
-    and is_interruptible(was)
-    and not (old self).would_strand_unit(thread)
+  spec is_due = (old self).is_cancelable(thread)
 
   claim never allocates
   claim every other: Thread { @spares(old self, other) }
@@ -142,6 +138,7 @@ fn Machine.unwind(edit self, thread: Thread, outcome: Outcome) -> (Action, Effec
 // The record is removed first, so a cleanup that sleeps or is refused can't run a second time.
 fn Machine.run_cleanup(edit self, thread: Thread) -> (Action, Effect)? {
   proved require @status_of(thread) is :running
+  claim if result is some((action, effect)) { @has_effect(old self, thread, action, effect) }
 
   cleanup = try @lifecycles[thread].begin_cleanup()
   (:cleanup(cleanup), @perform(thread, cleanup.step()))
@@ -149,6 +146,7 @@ fn Machine.run_cleanup(edit self, thread: Thread) -> (Action, Effect)? {
 
 fn Machine.destroy_local(edit self, thread: Thread) -> (Action, Effect)? {
   proved require @status_of(thread) is :running
+  claim if result is some((action, effect)) { @has_effect(old self, thread, action, effect) }
 
   (local, value) = try @locals.remove_newest(thread)
   destructor = @script.locals[local].destructor else return (:destroy(local, value), :done)

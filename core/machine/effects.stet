@@ -2,7 +2,8 @@
 
 part of machine
 
-// An action does what its deed says, and asks nobody else to stop. One that's refused does nothing.
+// An action does what its deed says. Beyond that, it asks nobody to stop and takes nobody's wakeup.
+// One that's refused does nothing.
 spec fn Machine.has_effect(
   self,
   before: Machine,
@@ -13,6 +14,9 @@ spec fn Machine.has_effect(
   deed = deed_of(before.script, action)
   (if deed is some(cleanup) { @carries_out(before, thread, cleanup, effect) })
     and (every other: Thread { deed == :cancel(other) or @has_same_request(before, other) })
+    and (every other: Thread {
+      other == thread or deed == :cancel(other) or @keeps_wakeup(before, other)
+    })
     and @counts_locals(before, action)
     and if effect is :refused(_) { @shares_the_same(before, thread) }
 }
@@ -89,7 +93,25 @@ spec fn Machine.carries_out(
     :join(target) => effect == :slept and @status_of(thread) == :joining(target)
     :cancel(target) => effect == :done
       and (@lifecycle_of(target).is_requested or @lifecycle_of(target).outcome is not none)
+      and (target == thread or @has_delivered(before, target))
   }
+}
+
+// A script's own request does what a caller's would.
+spec fn Machine.has_delivered(self, before: Machine, target: Thread) -> Bool {
+  was = before.status_of(target)
+  if not before.is_cancelable(target) { return @status_of(target) == was }
+  @lifecycle_of(target).outcome == :canceled
+    and (if signal_of(was) is some(condition) { @has_signaled(before, condition) })
+    and if was is :granted(pool) { @has_offered(before, pool) }
+}
+
+// The thread still has any signal or unit that it was woken with.
+spec fn Machine.keeps_wakeup(self, before: Machine, thread: Thread) -> Bool {
+  was = before.status_of(thread)
+  now = @status_of(thread)
+  (signal_of(was) is none or signal_of(now) == signal_of(was))
+    and (was is not :granted(_) or now == was)
 }
 
 spec fn Machine.has_handed_on(self, before: Machine, lock: Lock) -> Bool {

@@ -37,6 +37,16 @@ spec fn Machine.has_heeded_request(self, thread: Thread) -> Bool {
   }
 }
 
+// A request would cancel the thread at once.
+spec fn Machine.is_cancelable(self, thread: Thread) -> Bool {
+  lifecycle = @lifecycle_of(thread)
+  lifecycle.outcome is none
+    and lifecycle.open_sections == 0
+    and not lifecycle.is_cleaning
+    and is_interruptible(@status_of(thread))
+    and not @would_strand_unit(thread)
+}
+
 // Canceling the thread would put its unit back in a pool that somebody sleeps for in `wait_for`.
 spec fn Machine.would_strand_unit(self, thread: Thread) -> Bool {
   @status_of(thread) is :granted(pool)
