@@ -104,6 +104,7 @@ These are proved for any script, of every request and every turn, whether `step`
 **Sleepers and units**
 - Sleepers keep their order, and a newcomer goes behind them. Nobody leaves a queue ahead of an earlier sleeper, except by being canceled.
 - Nobody sleeps for a lock that's free or is its own, to acquire from a pool that has a unit, or to join a thread that has finished. A lock's owner may still never unlock it, which an audit reports.
+- A thread loses a lock only by unlocking it or waiting on its condition, and a held unit only by releasing or consuming it. So neither a request nor a thread's end hides a leak.
 - A pool's units that are available, set aside and held add up to those given and produced, less those consumed.
 
 **Runs**

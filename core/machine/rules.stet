@@ -178,6 +178,25 @@ spec fn Machine.shows_turn(
     and (effect != :canceled or now.outcome == :canceled)
     and (effect != :canceled or @owners.items == before.owners.items)
     and @waits_properly(thread, action, effect)
+    and @keeps_holdings(before, thread, action)
+}
+
+// Nothing is released for a thread, which would hide a leak from the audit. It loses a lock only by
+// unlocking it or waiting on its condition, and a unit only by releasing or consuming it.
+spec fn Machine.keeps_holdings(self, before: Machine, thread: Thread, action: Action) -> Bool {
+  deed = deed_of(before.script, action)
+  (every lock: Lock {
+    if before.holds(thread, lock) and not @holds(thread, lock) {
+      deed == :unlock(lock)
+        or (@status_of(thread) is :waiting(condition)
+          and @script.conditions.get(Int(condition))?.lock == lock)
+    }
+  })
+    and every pool: Pool {
+      if @held_of(thread, pool) < before.held_of(thread, pool) {
+        deed == :release(pool) or deed == :consume(pool)
+      }
+    }
 }
 
 // A running thread takes its next step, and is canceled there if, and only if, that's a
