@@ -20,7 +20,12 @@ pub type Lifecycle {
     (old @outcome is none or @outcome == old @outcome) and (@is_requested or not old @is_requested)
   }
 
-pub fn Lifecycle.new() -> Lifecycle { Lifecycle {} }
+pub fn Lifecycle.new() -> Lifecycle {
+  claim result.steps_begun == 0 and result.cleanups.is_empty() and result.open_sections == 0
+  claim not result.is_cleaning and not result.is_requested and result.outcome is none
+
+  Lifecycle {}
+}
 
 pub fn Lifecycle.begin_step(edit self) {
   @steps_begun += 1

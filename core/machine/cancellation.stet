@@ -138,7 +138,11 @@ fn Machine.unwind(edit self, thread: Thread, outcome: Outcome) -> (Action, Effec
 // The record is removed first, so a cleanup that sleeps or is refused can't run a second time.
 fn Machine.run_cleanup(edit self, thread: Thread) -> (Action, Effect)? {
   proved require @status_of(thread) is :running
+  claim @spares_all_but(old self, thread)
+  claim @keeps_order(old self)
+  claim if result is some((action, effect)) { @shows_turn(old self, thread, action, effect) }
   claim if result is some((action, effect)) { @has_effect(old self, thread, action, effect) }
+  claim if result is some((action, effect)) { @conserves_units(old self, action, effect) }
 
   cleanup = try @lifecycles[thread].begin_cleanup()
   (:cleanup(cleanup), @perform(thread, cleanup.step()))
@@ -146,7 +150,13 @@ fn Machine.run_cleanup(edit self, thread: Thread) -> (Action, Effect)? {
 
 fn Machine.destroy_local(edit self, thread: Thread) -> (Action, Effect)? {
   proved require @status_of(thread) is :running
+  proved require @lifecycle_of(thread).outcome is not none
+  proved require @lifecycle_of(thread).cleanups.is_empty()
+  claim @spares_all_but(old self, thread)
+  claim @keeps_order(old self)
+  claim if result is some((action, effect)) { @shows_turn(old self, thread, action, effect) }
   claim if result is some((action, effect)) { @has_effect(old self, thread, action, effect) }
+  claim if result is some((action, effect)) { @conserves_units(old self, action, effect) }
 
   (local, value) = try @locals.remove_newest(thread)
   destructor = @script.locals[local].destructor else return (:destroy(local, value), :done)

@@ -106,12 +106,13 @@ spec fn Machine.has_delivered(self, before: Machine, target: Thread) -> Bool {
     and if was is :granted(pool) { @has_offered(before, pool) }
 }
 
-// The thread still has any signal or unit that it was woken with.
+// The thread isn't put back to sleep, and still has any signal or unit that it was woken with.
 spec fn Machine.keeps_wakeup(self, before: Machine, thread: Thread) -> Bool {
   was = before.status_of(thread)
   now = @status_of(thread)
   (signal_of(was) is none or signal_of(now) == signal_of(was))
-    and (was is not :granted(_) or now == was)
+    and (was is :waiting(_) or now is not :waiting(_))
+    and (not is_ready(was) or now == was)
 }
 
 spec fn Machine.has_handed_on(self, before: Machine, lock: Lock) -> Bool {
