@@ -79,7 +79,7 @@ A cleanup, or a local's destructor, is a `lock`, `unlock`, `signal`, `broadcast`
 | `Rehearsal(script, thread, schedule)` | Tries a request before every turn, and audits each run. Read its `baseline` and `trials`, or ask `is_clean()` |
 | `Narrator(script)` | Puts an `event`, a `finding` or a `rehearsal` into words |
 
-A rehearsal follows one schedule, so try many seeds, as the demo does. To replay a trial, call `next()` on a new machine `trial.turn` times, and then `cancel`.
+A rehearsal follows one schedule, so try many seeds, as the demo does. It tries only the steps that the target reaches in that run, so a clean one says nothing of those after the script's own `cancel` has stopped it. The narrator gives a moment more than one line if its result changes as the other threads move. To replay a trial, call `next()` on a new machine `trial.turn` times, and then `cancel`.
 
 ## Speed
 
@@ -99,7 +99,7 @@ These are proved for any script, of every request and every turn, whether `step`
 - A thread that's canceled in a condition wait takes no turn until it has the lock back, and keeps the lock as it leaves the wait.
 - A thread keeps the signal or unit that woke it until it resumes or is canceled, whether by the caller or by another thread.
 - A canceled thread's signal goes to the longest waiter, if there is one. A unit that was set aside for it goes to the longest waiter, or else back to the pool. A request takes no wakeup from anyone else, and leaves nobody asleep beside a unit who wasn't already.
-- A request allocates no memory.
+- A request allocates no memory. The compiler checks that in this package's own native builds, and not in an importer's.
 
 **Sleepers and units**
 - Sleepers keep their order, and a newcomer goes behind them. Nobody leaves a queue ahead of an earlier sleeper, except by being canceled.
@@ -114,7 +114,7 @@ These are proved for any script, of every request and every turn, whether `step`
 
 The proofs are about calls that return. That a call with valid handles doesn't panic is only tested, and so is the rest:
 - Thread-local values and the order of their destructors, what `acquire` and the waits do when they aren't canceled, the outcome that a sleeping joiner learns, the order of the threads that one broadcast wakes, and the order of an audit's list. These, and the methods that read a machine, are compared with a plain model on thousands of random scripts.
-- That a rehearsal goes on to the target's last step, and that each trial has the right findings. Rehearsals are compared with canceling a new run at every turn.
+- That a rehearsal goes on to the last step that the target reaches, and that each trial has the right findings. Rehearsals are compared with canceling a new run at every turn.
 - Building a script, the order in which the schedules run threads, and the narrator's words.
 - Constant time. [test/constant_time.stet](test/constant_time.stet), which `stet test --scripts` runs, fails if a request takes 20 times as long in a machine with 200 times the threads.
 

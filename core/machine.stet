@@ -85,7 +85,7 @@ pub fn Machine.status(self, thread: Thread) -> Status { @board.status(thread) }
 // Returns how many of its steps a thread has begun, including one that it sleeps in.
 pub fn Machine.steps_begun(self, thread: Thread) -> Size { @lifecycles[thread].steps_begun }
 
-// Returns how a thread ends, or none if it hasn't started to unwind.
+// Returns how a thread ends, or none until it's canceled or out of steps. It may not have finished.
 pub fn Machine.outcome(self, thread: Thread) -> Outcome? { @lifecycles[thread].outcome }
 
 pub fn Machine.owner(self, lock: Lock) -> Thread? { @owners[lock] }

@@ -18,7 +18,8 @@ pub data Trial {
   turn: Size,
   steps_begun: Size,
   status: Status,
-  // This is none if the target got stuck before it could unwind.
+  // This is none if the target got stuck before it was canceled or ran out of steps. If it got
+  // stuck after that, only the findings say so.
   outcome: Outcome?,
   findings: List<Finding>,
 }
