@@ -19,7 +19,6 @@ pub fn Watchers.new(thread_count: Size, pool_count: Size) -> Watchers {
 pub fn Watchers.is_watched(self, pool: Pool) -> Bool {
   claim result == any thread: Thread { @pool_of(thread) == pool }
 
-  prove if @pools.find(pool) is some(at) { @pool_of(Thread(at)) == pool }
   @counts[Int(pool)] > 0
 }
 
