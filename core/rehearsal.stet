@@ -39,6 +39,11 @@ pub fn Rehearsal.new(
 ) -> Rehearsal {
   claim result.target == target and skips_no_step(result.trials) and result.trials.size > 0
 
+  // A clean rehearsal has tried a request before the first step, and after every one.
+  claim if result.is_clean() {
+    every step in 0..=script.threads[target].steps.size { has_trial_after(result.trials, step) }
+  }
+
   var machine = Machine(script, schedule), trials = List<Trial>()
   var ending = end_with_request(machine, target)
   while machine.outcome(target) is none {
@@ -70,6 +75,11 @@ spec fn skips_no_step(trials: [Trial]) -> Bool {
   (if trials.first() is some(first) { first.steps_begun == 0 }) and every at in 1..trials.size {
     0 <= trials[at].steps_begun - trials[at - 1].steps_begun <= 1
   }
+}
+
+// Steps are numbered from 1, so a trial after step 0 is one before the target starts.
+spec fn has_trial_after(trials: [Trial], step: Int) -> Bool {
+  any trial in trials { trial.steps_begun == step and trial.status is :running }
 }
 
 fn Trial.repeats(self, other: Trial) -> Bool {
