@@ -6,7 +6,6 @@ SPEC.md is silent on these. The first four follow POSIX threads with deferred ca
 - Should a thread that's waiting for a plain lock be cancelable? Here it isn't, so a request can't break a deadlock between locks.
 - May a script withdraw a cleanup without running it? Here it may, as with `pthread_cleanup_pop(0)`, and that cleanup no longer counts as registered.
 - What should a request do if the thread's unit would go back to a pool that someone sleeps for in `wait_for`? Here the thread takes the unit, and the request waits. It could instead be canceled, and wake those sleepers with a signal that no script sent.
-- Should a rehearsal be clean if the script itself cancels the target, so that its later steps are never tried? Here it is. It could instead list the steps that it didn't reach.
 - Should an audit list a protected section that's never closed? Here it doesn't, though such a thread ignores every request from then on.
 - Should another script's handle be refused even if it's in range? Here it names this script's item of the same number. To refuse it, handles would have to carry their script's identity.
 
@@ -20,6 +19,7 @@ SPEC.md is silent on these. The first four follow POSIX threads with deferred ca
 7. A request that has to wait is acted on at my thread's next cancellation point outside a protected section.
 8. My thread is never left waiting for a lock that's free.
 9. No unit appears or vanishes, except by `produce` and `consume`.
+10. If a rehearsal is clean, it tried a request before my thread's first step and after every one of its steps.
 
 ## Other rules
 - All threads start together, in the order that they were added. Scripts have no loops, branches or timers, so every run ends.

@@ -76,10 +76,12 @@ A cleanup, or a local's destructor, is a `lock`, `unlock`, `signal`, `broadcast`
 | `machine.run()`, `machine.run_with_trace()` | Takes turns until all threads are finished or asleep |
 | `machine.run_and_audit()` | Does the same, and lists held locks and units, stuck threads, missed wakeups and refused steps |
 | `status`, `outcome`, `owner`, `available`, `held`, `local` | Read a machine between turns |
-| `Rehearsal(script, thread, schedule)` | Tries a request before every turn, and audits each run. Read its `baseline` and `trials`, or ask `is_clean()` |
+| `Rehearsal(script, thread, schedule)` | Tries a request before every turn, and audits each run. Read its `baseline`, `trials` and `untried_steps`, or ask `is_clean()` |
 | `Narrator(script)` | Puts an `event`, a `finding` or a `rehearsal` into words |
 
-A rehearsal follows one schedule, so try many seeds, as the demo does. It tries only the steps that the target reaches in that run, so a clean one says nothing of those after the script's own `cancel` has stopped it. The narrator gives a moment more than one line if its result changes as the other threads move. To replay a trial, call `next()` on a new machine `trial.turn` times, and then `cancel`.
+A rehearsal follows one schedule, so try many seeds, as the demo does. The narrator gives a moment more than one line if its result changes as the other threads move. To replay a trial, call `next()` on a new machine `trial.turn` times, and then `cancel`.
+
+A step counts as tried once there's a trial after it, and trials inside its wait aren't enough. So if the script itself cancels the target in a step, or the target is stuck in one, that step and all later ones are in `untried_steps`, numbered from 1. The rehearsal then isn't clean, and the narrator ends with a line such as `Not tried: steps 2 to 5 of worker`.
 
 ## Speed
 
@@ -110,7 +112,8 @@ These are proved for any script, of every request and every turn, whether `step`
 **Runs**
 - Every run ends, and only when no thread can move. `run_with_trace` returns each of its events.
 - An audit lists every held lock and unit, stuck thread, missed wakeup and refusal, and nothing else. If it's empty, every thread has finished, every lock is free, and every unit that wasn't consumed is back in its pool.
-- A rehearsal's trials begin before the target's first step, and skip none up to the last trial. It's clean exactly when neither its baseline nor any trial has a finding.
+- A rehearsal's trials begin before the target's first step, and skip none up to the last trial. The steps that it lists as untried are exactly those with no trial after them.
+- A rehearsal is clean exactly when no step is untried, and neither its baseline nor any trial has a finding. So a clean one has a trial before the target's first step, and after every one of its steps.
 
 The proofs are about calls that return. That a call with valid handles doesn't panic is only tested, and so is the rest:
 - Thread-local values and the order of their destructors, what `acquire` and the waits do when they aren't canceled, the outcome that a sleeping joiner learns, the order of the threads that one broadcast wakes, and the order of an audit's list. These, and the methods that read a machine, are compared with a plain model on thousands of random scripts.

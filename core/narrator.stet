@@ -9,12 +9,18 @@ pub type Narrator { script: read Script }
 
 pub fn Narrator.new(script: Script) -> Narrator { Narrator { script } }
 
-// Returns a line for the baseline and for each trial, with their findings indented below them.
+// Returns a line for the baseline and for each trial, with their findings indented below them. A
+// last line gives the steps that weren't tried, if there are any.
 pub fn Narrator.rehearsal(self, rehearsal: Rehearsal) -> Text {
   var text = @section("With no request", rehearsal.baseline)
   for trial in rehearsal.trials {
     heading = "Cancel {rehearsal.target.name} {@moment(rehearsal.target, trial)}"
     text.add("\n{@section(heading, trial.findings)}")
+  }
+
+  if rehearsal.untried_steps is [first, ..] and rehearsal.untried_steps is [.., last] {
+    steps = if first == last { "step {first}" } else { "steps {first} to {last}" }
+    text.add("\nNot tried: {steps} of {rehearsal.target.name}")
   }
 
   text

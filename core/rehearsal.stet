@@ -10,6 +10,9 @@ pub data Rehearsal {
   baseline: List<Finding>,
   // In order of their turns. One that would differ from the last only in its turn is left out.
   trials: List<Trial>,
+  // The steps that have no trial after them, in order and numbered from 1. If the script itself
+  // cancels the target in a step, or it's stuck in one, they're that step and all later ones.
+  untried_steps: List<Size>,
 }
 
 // A run in which the target was asked to stop.
@@ -25,9 +28,14 @@ pub data Trial {
 }
 
 pub fn Rehearsal.is_clean(self) -> Bool {
-  claim result == (@baseline.size == 0 and every trial in @trials { trial.findings.size == 0 })
+  claim result
+    == (@baseline.size == 0
+      and @untried_steps.size == 0
+      and every trial in @trials { trial.findings.size == 0 })
 
-  @baseline.is_empty() and @trials.all(trial => trial.findings.is_empty())
+  @baseline.is_empty()
+    and @untried_steps.is_empty()
+    and @trials.all(trial => trial.findings.is_empty())
 }
 
 // Tries a request before each turn of the run, until the target starts to unwind. That covers each
@@ -37,21 +45,27 @@ pub fn Rehearsal.new(
   target: Thread,
   schedule: Schedule = :round_robin,
 ) -> Rehearsal {
+  spec step_count = script.threads[target].steps.size
+
   claim result.target == target and skips_no_step(result.trials) and result.trials.size > 0
 
   // A clean rehearsal has tried a request before the first step, and after every one.
   claim if result.is_clean() {
-    every step in 0..=script.threads[target].steps.size { has_trial_after(result.trials, step) }
+    every step in 0..=step_count { has_trial_after(result.trials, step) }
+  }
+
+  // It lists each step that it hasn't tried, and no other.
+  claim every step: Size {
+    result.untried_steps.has(step)
+      == (step <= step_count and not has_trial_after(result.trials, step))
   }
 
   var machine = Machine(script, schedule), trials = List<Trial>()
   var ending = end_with_request(machine, target)
   while machine.outcome(target) is none {
-    invariant if trials.last() is some(last) {
-      machine.outcome(target) is not none
-        or 0 <= machine.steps_begun(target) - last.steps_begun <= 1
-    } else {
-      machine.outcome(target) is none and machine.steps_begun(target) == 0
+    invariant machine.outcome(target) is not none or follows_on(machine, target, trials)
+    invariant every step: Size {
+      has_trial_after(trials, step) == (step < first_untried_step(trials))
     }
 
     if machine.turns > ending.same_until { ending = end_with_request(machine, target) }
@@ -67,7 +81,26 @@ pub fn Rehearsal.new(
     if machine.next() is none { break }
   }
 
-  Rehearsal { target, baseline: machine.run_and_audit(), trials }
+  untried_steps = steps_from(first_untried_step(trials), script.threads[target].steps.size)
+  Rehearsal { target, baseline: machine.run_and_audit(), trials, untried_steps }
+}
+
+fn first_untried_step(trials: [Trial]) -> Int {
+  last = trials.last() else return 0
+  last.steps_begun + Int(last.status is :running)
+}
+
+fn steps_from(first: Int, last: Size) -> List<Size> {
+  claim every step: Size { result.has(step) == (first <= step <= last) }
+
+  var steps = List<Size>()
+  for step in first..last + 1 {
+    invariant every other: Size { steps.has(other) == (first <= other < step) }
+
+    steps.push(step)
+  }
+
+  steps
 }
 
 // The trials begin before the target's first step, and each is in the same step or the next.
@@ -80,6 +113,15 @@ spec fn skips_no_step(trials: [Trial]) -> Bool {
 // Steps are numbered from 1, so a trial after step 0 is one before the target starts.
 spec fn has_trial_after(trials: [Trial], step: Int) -> Bool {
   any trial in trials { trial.steps_begun == step and trial.status is :running }
+}
+
+// Since the last trial, the target has begun at most one step, and only if it was between steps.
+spec fn follows_on(machine: Machine, target: Thread, trials: [Trial]) -> Bool {
+  steps_begun = machine.steps_begun(target)
+  is_running = machine.status(target) is :running
+  last = trials.last() else return steps_begun == 0 and is_running
+  if last.status is not :running { return steps_begun == last.steps_begun }
+  steps_begun == last.steps_begun + 1 or (steps_begun == last.steps_begun and is_running)
 }
 
 fn Trial.repeats(self, other: Trial) -> Bool {

@@ -92,7 +92,7 @@ fn plain_trials(script: Script, target: Thread, schedule: Schedule) -> List<Tria
 test "a rehearsal agrees with canceling a new run at every turn" {
   for seed in 0..500 {
     var rng = random.new(seed)
-    (script, _) = sample(edit rng)
+    (script, model) = sample(edit rng)
     schedule = if seed % 2 == 0 { Schedule.round_robin } else { Schedule.seeded(seed) }
     target = Thread(seed % thread_count)
     var undisturbed = Machine(script, schedule)
@@ -100,6 +100,11 @@ test "a rehearsal agrees with canceling a new run at every turn" {
     expect rehearsal.target == target
     expect rehearsal.trials == plain_trials(script, target, schedule)
     expect rehearsal.baseline == undisturbed.run_and_audit()
+
+    steps = List.filled_by(model.threads[Int(target)].steps.size, index => Size(index + 1))
+    tried =
+      rehearsal.trials.filter(trial => trial.status is :running).map(trial => trial.steps_begun)
+    expect rehearsal.untried_steps == steps.filter(step => not tried.has(step))
   }
 }
 
