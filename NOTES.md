@@ -1,13 +1,7 @@
 # Notes
 
 ## Open questions
-SPEC.md is silent on these. The first four follow POSIX threads with deferred cancellation until the owner says otherwise.
-- Should closing the last protected section act on a waiting request? Here it doesn't: the request waits for the next cancellation point, and a thread that reaches its end first completes.
-- Should a thread that's waiting for a plain lock be cancelable? Here it isn't, so a request can't break a deadlock between locks.
-- May a script withdraw a cleanup without running it? Here it may, as with `pthread_cleanup_pop(0)`, and that cleanup no longer counts as registered.
-- What should a request do if the thread's unit would go back to a pool that someone sleeps for in `wait_for`? Here the thread takes the unit, and the request waits. It could instead be canceled, and wake those sleepers with a signal that no script sent.
-- Should an audit list a protected section that's never closed? Here it doesn't, though such a thread ignores every request from then on.
-- Should another script's handle be refused even if it's in range? Here it names this script's item of the same number. To refuse it, handles would have to carry their script's identity.
+None.
 
 ## Rules that must always hold
 1. Every cleanup that I registered runs exactly once, newest first, before my thread finishes.
@@ -20,14 +14,19 @@ SPEC.md is silent on these. The first four follow POSIX threads with deferred ca
 8. My thread is never left waiting for a lock that's free.
 9. No unit appears or vanishes, except by `produce` and `consume`.
 10. If a rehearsal is clean, it tried a request before my thread's first step and after every one of its steps.
+11. An audit lists every thread that ran out of steps with a protected section open, and says that of no other thread.
 
 ## Other rules
 - All threads start together, in the order that they were added. Scripts have no loops, branches or timers, so every run ends.
 - A misused step, such as unlocking a lock that isn't held, changes nothing and isn't a cancellation point. The thread goes on, and the audit lists it.
-- A thread that has been woken is still inside its wait until its next turn, and a request in between cancels it, unless it has to take its unit as above.
+- A thread that reaches its end with a request still waiting completes.
+- A cleanup that has been dismissed no longer counts as registered.
+- A thread that has been woken is still inside its wait until its next turn, and a request in between cancels it, with one exception. A thread takes the unit that's set aside for it, and the request waits, if the unit would go back to a pool that someone sleeps for in `wait_for`.
 - A signal that's passed on goes to whoever has waited longest by then, even if they began after it was sent. With no waiter it's dropped. A broadcast is never passed on.
 - A request has no effect on a thread that's already unwinding.
 - Any number of threads may join one thread, any number of times.
 - Thread-local values are destroyed newest first. Overwriting a value doesn't make it newer.
 - An audit lists every thread that's asleep at the end, even an idle one.
+- An audit lists held locks, held units, open sections, sleepers and refusals, in that order. Open sections get one finding for each thread, with their number, in the order that the threads were added.
+- A thread that's stuck in its last step hasn't run out of steps, even if that step is a `pop_cleanup`. One that's stuck in a cleanup or a destructor after its last step has.
 - A rehearsal leaves out a trial that differs from the one before only in its turn.
