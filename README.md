@@ -74,7 +74,7 @@ A cleanup, or a local's destructor, is a `lock`, `unlock`, `signal`, `broadcast`
 | `machine.next()`, `machine.step(thread)` | Takes one turn, of the schedule's thread or of yours, and returns its event |
 | `machine.cancel(thread)` | Makes a request, and says what became of it |
 | `machine.run()`, `machine.run_with_trace()` | Takes turns until all threads are finished or asleep |
-| `machine.run_and_audit()` | Does the same, and lists held locks and units, stuck threads, missed wakeups and refused steps |
+| `machine.run_and_audit()` | Does the same, and lists held locks and units, protected sections that were left open, stuck threads, missed wakeups and refused steps |
 | `status`, `outcome`, `owner`, `available`, `held`, `local` | Read a machine between turns |
 | `Rehearsal(script, thread, schedule)` | Tries a request before every turn, and audits each run. Read its `baseline`, `trials` and `untried_steps`, or ask `is_clean()` |
 | `Narrator(script)` | Puts an `event`, a `finding` or a `rehearsal` into words |
@@ -111,12 +111,12 @@ These are proved for any script, of every request and every turn, whether `step`
 
 **Runs**
 - Every run ends, and only when no thread can move. `run_with_trace` returns each of its events.
-- An audit lists every held lock and unit, stuck thread, missed wakeup and refusal, and nothing else. If it's empty, every thread has finished, every lock is free, and every unit that wasn't consumed is back in its pool.
+- An audit lists every held lock and unit, stuck thread, missed wakeup and refusal, every thread that ran out of steps with protected sections open, with their number, and nothing else. If it's empty, every thread has finished with no section open, every lock is free, and every unit that wasn't consumed is back in its pool.
 - A rehearsal's trials begin before the target's first step, and skip none up to the last trial. The steps that it lists as untried are exactly those with no trial after them.
 - A rehearsal is clean exactly when no step is untried, and neither its baseline nor any trial has a finding. So a clean one has a trial before the target's first step, and after every one of its steps.
 
 The proofs are about calls that return. That a call with valid handles doesn't panic is only tested, and so is the rest:
-- Thread-local values and the order of their destructors, what `acquire` and the waits do when they aren't canceled, the outcome that a sleeping joiner learns, the order of the threads that one broadcast wakes, and the order of an audit's list. These, and the methods that read a machine, are compared with a plain model on thousands of random scripts.
+- Thread-local values and the order of their destructors, what `acquire` and the waits do when they aren't canceled, the outcome that a sleeping joiner learns, the order of the threads that one broadcast wakes, the order of an audit's list, and that it gives each finding only once. These, and the methods that read a machine, are compared with a plain model on thousands of random scripts.
 - That a rehearsal goes on to the last step that the target reaches, and that each trial has the right findings. Rehearsals are compared with canceling a new run at every turn.
 - Building a script, the order in which the schedules run threads, and the narrator's words.
 - Constant time. [test/constant_time.stet](test/constant_time.stet), which `stet test --scripts` runs, fails if a request takes 20 times as long in a machine with 200 times the threads.

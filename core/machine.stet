@@ -49,6 +49,9 @@ pub type Machine {
   claim every thread: Thread { @sleeps_for_a_reason(thread) }
   claim every thread: Thread { @has_heeded_request(thread) }
   claim every thread: Thread { @has_finished_cleanly(thread) }
+  claim every thread: Thread {
+    if @lifecycle_of(thread).outcome == :completed { @is_past_last_step(thread) }
+  }
   claim every thread: Thread { @watchers.pool_of(thread) == @watched_pool(thread) }
   // A new machine matches its history, so every machine does between calls.
   claim every pub method {

@@ -56,7 +56,8 @@ test "a run ends only when nobody can move, and its audit lists what the model h
     }
 
     for id in 0..thread_count { expect model.step(id) is none }
-    expect machine.run_and_audit() == holdings(model) + sleepers(model) + refusals
+    expect machine.run_and_audit()
+      == holdings(model) + open_sections(model) + sleepers(model) + refusals
   }
 }
 
@@ -72,6 +73,17 @@ fn holdings(model: Model) -> List<Finding> {
     for pool in [Pool(0), Pool(1)] {
       count = thread.units.count(unit => unit == pool)
       if count > 0 { findings.push(:units_held(Thread(id), pool, count)) }
+    }
+  }
+
+  findings
+}
+
+fn open_sections(model: Model) -> List<Finding> {
+  var findings = List<Finding>()
+  for id, thread in model.threads {
+    if thread.steps.is_empty() and thread.outcome is not none and thread.sections != 0 {
+      findings.push(:sections_open(Thread(id), thread.sections))
     }
   }
 

@@ -1,4 +1,4 @@
-import orderly { Finding, Machine, Script }
+import orderly { Finding, Machine, Narrator, Script }
 
 fn audit(script: Script) -> List<Finding> {
   var machine = Machine(script)
@@ -57,5 +57,46 @@ test "a refused cleanup or destructor is listed, in the order of the turns" {
     :refused(ann, :cleanup(:consume(buffers)), :unit_not_held),
     :refused(ann, :cleanup(:unlock(door)), :lock_not_held),
     :refused(ann, :destroy(scratch, 7), :unit_not_held),
+  ]
+}
+
+test "open sections are listed between holdings and sleepers, even if a cleanup then gets stuck" {
+  var script = Script()
+  door = script.add_lock("door")
+  jobs = script.add_pool("jobs")
+  buffers = script.add_pool("buffers", 1)
+  worker = script.add_thread("worker", [:acquire(jobs)])
+  helper = script.add_thread("helper", [:unlock(door), :protect, :protect, :lock(door)])
+  script.add_steps(helper, [:acquire(buffers), :push_cleanup(:join(worker))])
+  expect audit(script).map(finding => Narrator(script).finding(finding)) == [
+    "helper still holds door",
+    "helper still holds 1 of buffers",
+    "helper left 2 protected sections open",
+    "worker is stuck waiting to acquire jobs",
+    "helper is stuck waiting to join worker",
+    "helper: unlock(door), refused because it doesn't hold the lock",
+  ]
+}
+
+test "open sections are listed in the order that their threads were added, whichever ends first" {
+  var script = Script()
+  ann = script.add_thread("ann", [:protect, :protect, :protect, :unprotect])
+  _ = script.add_thread("tidy", [:protect, :unprotect])
+  bo = script.add_thread("bo", [:protect])
+  expect audit(script) == [:sections_open(ann, 2), :sections_open(bo, 1)]
+}
+
+test "a thread that's stuck in a destructor has run out of steps, and one in its last step hasn't" {
+  var script = Script()
+  jobs = script.add_pool("jobs")
+  ann = script.add_thread("ann", [:protect, :acquire(jobs)])
+  bo = script.add_thread("bo", [:protect, :push_cleanup(:join(ann)), :pop_cleanup])
+  scratch = script.add_local("scratch", destructor: :join(ann))
+  cy = script.add_thread("cy", [:protect, :set_local(scratch, 7)])
+  expect audit(script) == [
+    :sections_open(cy, 1),
+    :stuck(ann, :acquiring(jobs)),
+    :stuck(bo, :joining(ann)),
+    :stuck(cy, :joining(ann)),
   ]
 }

@@ -30,6 +30,18 @@ test "a protected section makes the same steps safe" {
   expect Rehearsal(script, ann).is_clean()
 }
 
+test "a section that's never closed is listed by every trial whose request it puts off" {
+  var script = Script()
+  door = script.add_lock("door")
+  worker = script.add_thread("worker", [:test_cancel, :protect])
+  script.add_steps(worker, [:lock(door), :test_cancel, :unlock(door)])
+  rehearsal = Rehearsal(script, worker)
+  expect rehearsal.baseline == [:sections_open(worker, 1)] and not rehearsal.is_clean()
+  expect rehearsal.trials.size == 6 and rehearsal.untried_steps == []
+  expect rehearsal.trials[0].findings == []
+  for trial in rehearsal.trials[1..] { expect trial.findings == [:sections_open(worker, 1)] }
+}
+
 test "a rehearsal isn't clean if only the run with no request leaves something behind" {
   var script = Script()
   jobs = script.add_pool("jobs")

@@ -42,6 +42,9 @@ test told_finding {
   :lock_held(ann, door)                         => "ann still holds door"
   :units_held(ann, jobs, 1)                     => "ann still holds 1 of jobs"
   :units_held(bo, jobs, 12)                     => "bo still holds 12 of jobs"
+  :sections_open(ann, 1)                        => "ann left 1 protected section open"
+  :sections_open(bo, 2)                         => "bo left 2 protected sections open"
+  :sections_open(bo, 1000)                      => "bo left 1000 protected sections open"
   :missed_wakeup(ann, bell, jobs)               => "ann is waiting on bell although jobs isn't empty"
   :refused(bo, :destroy(id, 4), :unit_not_held) => "bo: destroy id = 4, refused because it holds none"
 }

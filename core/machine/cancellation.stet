@@ -143,6 +143,7 @@ fn Machine.run_cleanup(edit self, thread: Thread) -> (Action, Effect)? {
   claim if result is some((action, effect)) { @shows_turn(old self, thread, action, effect) }
   claim if result is some((action, effect)) { @has_effect(old self, thread, action, effect) }
   claim if result is some((action, effect)) { @conserves_units(old self, action, effect) }
+  claim if result is none { identical(self, old self) }
 
   cleanup = try @lifecycles[thread].begin_cleanup()
   (:cleanup(cleanup), @perform(thread, cleanup.step()))

@@ -5,6 +5,8 @@ part of machine
 pub type Finding =
   | lock_held(Thread, Lock)
   | units_held(Thread, Pool, Size)
+  // The thread ran out of steps with this many protected sections open.
+  | sections_open(Thread, Size)
   // The thread is asleep, with this status.
   | stuck(Thread, Status)
   // The thread sleeps in `wait_for` although the pool has a unit, because nobody signaled it.
@@ -12,7 +14,8 @@ pub type Finding =
   | refused(Thread, Action, Misuse)
 
 // Runs until all threads are finished or asleep, and lists what's wrong by then: the locks and the
-// units that are held, the threads that sleep, and every action that was refused.
+// units that are held, the protected sections that were left open, the threads that sleep, and
+// every action that was refused.
 pub fn Machine.run_and_audit(edit self) -> List<Finding> {
   claim terminates
   claim @is_at_rest() and (old @history).is_prefix_of(@history)
@@ -26,7 +29,7 @@ pub fn Machine.run_and_audit(edit self) -> List<Finding> {
   claim if result.is_empty() { @has_left_nothing() } by { nothing_to_find(self) }
 
   @run()
-  @held_locks() + @held_pools() + @sleepers() + @refusals
+  @held_locks() + @held_pools() + @unclosed_sections() + @sleepers() + @refusals
 }
 
 fn Machine.held_locks(self) -> List<Finding> {
@@ -55,6 +58,26 @@ fn Machine.held_pools(self) -> List<Finding> {
   var entries = @held_units.entry_list().filter(entry => entry.value > 0)
   entries.sort_by(entry => entry.key)
   entries.map(entry => Finding.units_held(entry.key.0, entry.key.1, entry.value))
+}
+
+fn Machine.unclosed_sections(self) -> List<Finding> {
+  claim every finding: Finding {
+    result.has(finding) == (finding is :sections_open(_, _) and @shows(finding))
+  }
+
+  var findings = List<Finding>()
+  for index, lifecycle in @lifecycles.items {
+    invariant every finding: Finding {
+      findings.has(finding)
+        == (finding is :sections_open(thread, _) and Int(thread) < index and @shows(finding))
+    }
+
+    if lifecycle.outcome == :completed and lifecycle.open_sections > 0 {
+      findings.push(:sections_open(Thread(index), lifecycle.open_sections))
+    }
+  }
+
+  findings
 }
 
 fn Machine.sleepers(self) -> List<Finding> {
@@ -86,8 +109,13 @@ fn Machine.sleepers(self) -> List<Finding> {
 
 spec fn Machine.has_left_nothing(self) -> Bool {
   (every thread: Thread { @status_of(thread) is :finished })
+    and (every thread: Thread { @has_closed_sections(thread) })
     and (every lock: Lock { @owner_of(lock) is none })
     and every pool: Pool { @available_of(pool) == @units_of(pool) }
+}
+
+spec fn Machine.has_closed_sections(self, thread: Thread) -> Bool {
+  if Int(thread) < @script.threads.size { @lifecycle_of(thread).open_sections == 0 }
 }
 
 // Whether a finding is true of the machine as it stands. Refusals are in its history instead.
@@ -95,6 +123,8 @@ spec fn Machine.shows(self, finding: Finding) -> Bool {
   match finding {
     :lock_held(thread, lock) => @holds(thread, lock)
     :units_held(thread, pool, count) => count > 0 and count == @held_of(thread, pool)
+    :sections_open(thread, count) =>
+      count > 0 and count == @lifecycle_of(thread).open_sections and @is_past_last_step(thread)
     :stuck(thread, status) =>
       status is not :finished and status == @status_of(thread) and @unnoticed_pool(thread) is none
     :missed_wakeup(thread, condition, pool) =>

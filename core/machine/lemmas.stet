@@ -78,6 +78,11 @@ proof fn nothing_to_find(machine: Machine) {
       }
     }
 
+    prove every thread: Thread { machine.has_closed_sections(thread) } by {
+      prove machine.has_finished_cleanly(thread)
+      prove not machine.shows(:sections_open(thread, machine.lifecycle_of(thread).open_sections))
+    }
+
     prove every entry in machine.held_units.entry_list() { entry.value == 0 } by {
       prove not machine.shows(:units_held(entry.key.0, entry.key.1, entry.value))
     }

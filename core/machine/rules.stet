@@ -62,6 +62,14 @@ spec fn Machine.has_finished_cleanly(self, thread: Thread) -> Bool {
   }
 }
 
+// The thread has begun all of its steps, and has left them to unwind.
+spec fn Machine.is_past_last_step(self, thread: Thread) -> Bool {
+  lifecycle = @lifecycle_of(thread)
+  lifecycle.outcome is not none
+    and @script.threads.get(Int(thread)) is some(entry)
+    and lifecycle.steps_begun >= entry.steps.size
+}
+
 // Everything that's claimed of one turn, whoever chose its thread.
 spec fn Machine.took_turn(self, before: Machine, event: Event) -> Bool {
   Event { thread, action, effect } = event
