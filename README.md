@@ -113,11 +113,12 @@ These are proved for any script, of every request and every turn, whether `step`
 - Every run ends, and only when no thread can move. `run_with_trace` returns each of its events.
 - An audit lists every held lock and unit, stuck thread, missed wakeup and refusal, every thread that ran out of steps with protected sections open, with their number, and nothing else. If it's empty, every thread has finished with no section open, every lock is free, and every unit that wasn't consumed is back in its pool.
 - A rehearsal's trials begin before the target's first step, and skip none up to the last trial. The steps that it lists as untried are exactly those with no trial after them.
+- A rehearsal never gives up early, however long the run. A step is untried only if the baseline's run ends with the target canceled or stuck in that step or an earlier one.
 - A rehearsal is clean exactly when no step is untried, and neither its baseline nor any trial has a finding. So a clean one has a trial before the target's first step, and after every one of its steps.
 
 The proofs are about calls that return. That a call with valid handles doesn't panic is only tested, and so is the rest:
 - Thread-local values and the order of their destructors, what `acquire` and the waits do when they aren't canceled, the outcome that a sleeping joiner learns, the order of the threads that one broadcast wakes, the order of an audit's list, and that it gives each finding only once. These, and the methods that read a machine, are compared with a plain model on thousands of random scripts.
-- That a rehearsal goes on to the last step that the target reaches, and that each trial has the right findings. Rehearsals are compared with canceling a new run at every turn.
+- That a rehearsal's baseline is the run with no request, that it tries every turn within a step, that each trial has the right findings, and that its untried steps are in order. Rehearsals are compared with canceling a new run at every turn.
 - Building a script, the order in which the schedules run threads, and the narrator's words.
 - Constant time. [test/constant_time.stet](test/constant_time.stet), which `stet test --scripts` runs, fails if a request takes 20 times as long in a machine with 200 times the threads.
 

@@ -138,9 +138,12 @@ pub fn Machine.next(edit self) -> ignorable Event? {
 pub fn Machine.run(edit self) {
   claim terminates
   claim @is_at_rest() and (old @history).is_prefix_of(@history)
+  claim every thread: Thread { @stays_stopped(old self, thread) }
 
   while @next() is not none {
     decreases (@work_left(), @wakeups_left())
+    invariant every thread: Thread { @stays_stopped(old self, thread) }
+    invariant if (old self).is_at_rest() { @is_at_rest() }
   }
 }
 

@@ -60,10 +60,23 @@ pub fn Rehearsal.new(
       == (step <= step_count and not has_trial_after(result.trials, step))
   }
 
+  // It never gives up early. A step is untried only if the baseline's run, which goes on to its
+  // end, leaves the target canceled or stuck in that step or an earlier one.
+  claim last Machine.run_and_audit(ended) returned baseline
+    and baseline == result.baseline
+    and every step: Size {
+      result.untried_steps.has(step)
+        == (ended.outcome(target) != :completed and ended.steps_begun(target) <= step <= step_count)
+    }
+
   var machine = Machine(script, schedule), trials = List<Trial>()
   var ending = end_with_request(machine, target)
   while machine.outcome(target) is none {
     invariant machine.outcome(target) is not none or follows_on(machine, target, trials)
+    invariant if machine.outcome(target) is some(outcome) {
+      first_untried_step(trials) == machine.steps_begun(target) + Int(outcome is :completed)
+    }
+
     invariant every step: Size {
       has_trial_after(trials, step) == (step < first_untried_step(trials))
     }

@@ -77,12 +77,13 @@ test "a request that can never be acted on is reported" {
 test "a rehearsal finds a leak at the end of a long script" {
   var script = Script()
   buffers = script.add_pool("buffers", 1)
-  ann = script.add_thread("ann", List.filled(70_000, Step.test_cancel))
-  script.add_steps(ann, [:acquire(buffers), :test_cancel, :release(buffers)])
-  trials = Rehearsal(script, ann).trials
-  expect trials.size == 70_004
-  expect trials.filter(trial => not trial.findings.is_empty()).map(trial => trial.steps_begun)
-    == [70_000, 70_001]
+  worker = script.add_thread("worker", List.filled(120_000, Step.test_cancel))
+  script.add_steps(worker, [:acquire(buffers), :test_cancel, :release(buffers)])
+  rehearsal = Rehearsal(script, worker)
+  expect rehearsal.trials.size == 120_004 and rehearsal.untried_steps == []
+  leaks = rehearsal.trials.filter(trial => not trial.findings.is_empty())
+  expect leaks.map(trial => trial.steps_begun) == [120_000, 120_001]
+  for trial in leaks { expect trial.findings == [:units_held(worker, buffers, 1)] }
 }
 
 // Starts a new machine for every turn, with no forks and no shortcuts.

@@ -19,6 +19,7 @@ pub type Finding =
 pub fn Machine.run_and_audit(edit self) -> List<Finding> {
   claim terminates
   claim @is_at_rest() and (old @history).is_prefix_of(@history)
+  claim every thread: Thread { @stays_stopped(old self, thread) }
 
   // It lists all that's wrong, and nothing else.
   claim every finding: Finding {

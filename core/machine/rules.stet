@@ -101,6 +101,15 @@ spec fn Machine.is_at_rest(self) -> Bool {
   every thread: Thread { not is_ready(@status_of(thread)) }
 }
 
+// A thread that was unwinding, or whose run was over, has got no further in its steps.
+spec fn Machine.stays_stopped(self, before: Machine, thread: Thread) -> Bool {
+  was = before.lifecycle_of(thread)
+  now = @lifecycle_of(thread)
+  if was.outcome is not none or before.is_at_rest() {
+    now.outcome == was.outcome and now.steps_begun == was.steps_begun
+  }
+}
+
 // A request, or another thread's turn, leaves a thread's cleanups, sections and units alone, and
 // cancels it only inside a cancellation point.
 spec fn Machine.spares(self, before: Machine, thread: Thread) -> Bool {
