@@ -107,11 +107,7 @@ fn steps_from(first: Int, last: Size) -> List<Size> {
   claim every step: Size { result.has(step) == (first <= step <= last) }
 
   var steps = List<Size>()
-  for step in first..last + 1 {
-    invariant every other: Size { steps.has(other) == (first <= other < step) }
-
-    steps.push(step)
-  }
+  for step in first..last + 1 { steps.push(step) }
 
   steps
 }

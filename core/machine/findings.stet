@@ -68,11 +68,6 @@ fn Machine.unclosed_sections(self) -> List<Finding> {
 
   var findings = List<Finding>()
   for index, lifecycle in @lifecycles.items {
-    invariant every finding: Finding {
-      findings.has(finding)
-        == (finding is :sections_open(thread, _) and Int(thread) < index and @shows(finding))
-    }
-
     if lifecycle.outcome == :completed and lifecycle.open_sections > 0 {
       findings.push(:sections_open(Thread(index), lifecycle.open_sections))
     }

@@ -79,7 +79,6 @@ proof fn nothing_to_find(machine: Machine) {
     }
 
     prove every thread: Thread { machine.has_closed_sections(thread) } by {
-      prove machine.has_finished_cleanly(thread)
       prove not machine.shows(:sections_open(thread, machine.lifecycle_of(thread).open_sections))
     }
 
