@@ -15,6 +15,9 @@ None.
 9. No unit appears or vanishes, except by `produce` and `consume`.
 10. If a rehearsal is clean, it tried a request before my thread's first step and after every one of its steps.
 11. An audit lists every thread that ran out of steps with a protected section open, and says that of no other thread.
+12. A finished survey lists every finding that any run can leave.
+13. If I replay a survey's example, no thread can then move, and the audit has its finding.
+14. A survey that stopped at its limit is never clean.
 
 ## Other rules
 - All threads start together, in the order that they were added. Scripts have no loops, branches or timers, so every run ends.
@@ -30,3 +33,9 @@ None.
 - An audit lists held locks, held units, open sections, sleepers and refusals, in that order. Open sections get one finding for each thread, with their number, in the order that the threads were added.
 - A thread that's stuck in its last step hasn't run out of steps, even if that step is a `pop_cleanup`. One that's stuck in a cleanup or a destructor after its last step has.
 - A rehearsal leaves out a trial that differs from the one before only in its turn.
+- A survey's example has as few requests as any run that leaves its finding, unless the survey is unfinished. The same call always gives the same answer.
+- A survey lists its findings by their requests, then by kind in an audit's order, and then by thread. Stuck threads and missed wakeups are one kind, as they are in an audit.
+- A target that the script has asked to stop can still get the survey's one request, until it starts to unwind.
+- A step is tried even if its target only gets that far after a request to another target.
+- A survey that needs exactly as many moves as its limit finishes. Retracing moves that it has already tried doesn't count toward the limit.
+- An unfinished survey lists a finding only if it reached the end of a run that leaves it. It lists no untried steps.
