@@ -8,6 +8,7 @@ pub module
 
 import ./core/events
 import ./core/machine
+import ./core/moves
 import ./core/narrator
 import ./core/rehearsal
 import ./core/script
@@ -38,4 +39,6 @@ pub type Delivery = events.Delivery
 pub type Finding = machine.Finding
 pub type Rehearsal = rehearsal.Rehearsal
 pub type Trial = rehearsal.Trial
+pub type Move = moves.Move
+pub type Request = moves.Request
 pub type Narrator = narrator.Narrator

@@ -2,7 +2,8 @@
 
 import ./events { Action, Effect, Event, Misuse, Status }
 import ./machine { Finding }
-import ./rehearsal { Rehearsal, Trial }
+import ./moves { Move }
+import ./rehearsal { Rehearsal }
 import ./script { Script, Step, Thread }
 
 pub type Narrator { script: read Script }
@@ -14,7 +15,7 @@ pub fn Narrator.new(script: Script) -> Narrator { Narrator { script } }
 pub fn Narrator.rehearsal(self, rehearsal: Rehearsal) -> Text {
   var text = @section("With no request", rehearsal.baseline)
   for trial in rehearsal.trials {
-    heading = "Cancel {rehearsal.target.name} {@moment(rehearsal.target, trial)}"
+    heading = @request(rehearsal.target, trial.steps_begun, trial.status)
     text.add("\n{@section(heading, trial.findings)}")
   }
 
@@ -31,12 +32,22 @@ fn Narrator.section(self, heading: Str, findings: [Finding]) -> Text {
   "{heading}:" + findings.map(finding => "\n  {@finding(finding)}").join("")
 }
 
+pub fn Narrator.move(self, move: Move) -> Text {
+  match move {
+    :turn(event) => @event(event)
+    :request(request) => @request(request.target, request.steps_begun, request.status)
+  }
+}
+
+fn Narrator.request(self, target: Thread, steps_begun: Size, status: Status) -> Text {
+  "Cancel {target.name} {@moment(target, steps_begun, status)}"
+}
+
 // Steps are numbered from 1.
-fn Narrator.moment(self, target: Thread, trial: Trial) -> Text {
-  number = trial.steps_begun
+fn Narrator.moment(self, target: Thread, number: Size, status: Status) -> Text {
   if number == 0 { return "before it starts" }
   step = "step {number}, {@step(target.steps[number - 1])}"
-  if trial.status is :running { "after {step}" } else { "in {step}, {@status(trial.status)}" }
+  if status is :running { "after {step}" } else { "in {step}, {@status(status)}" }
 }
 
 pub fn Narrator.finding(self, finding: Finding) -> Text {

@@ -1,0 +1,30 @@
+// A run, written down so that it can be read and made again.
+
+import ./events { Event, Status }
+import ./machine { Machine }
+import ./script { Thread }
+
+pub type Move = turn(Event) | request(Request)
+
+// A request to cancel a thread, and where that thread was when it came.
+pub data Request { target: Thread, steps_begun: Size, status: Status }
+
+// Gives the same turn or request to a machine. Returns false if the turn goes differently there, or
+// the request finds its target somewhere else.
+pub fn Move.replay(self, edit machine: Machine) -> Bool {
+  match self {
+    :turn(event) => machine.step(event.thread) == event
+    :request(request) => make_request(edit machine, request.target) == request
+  }
+}
+
+internal fn make_request(edit machine: Machine, target: Thread) -> Request {
+  request = Request {
+    target,
+    steps_begun: machine.steps_begun(target),
+    status: machine.status(target),
+  }
+
+  machine.cancel(target)
+  request
+}
