@@ -2,7 +2,8 @@
 // passes on any wakeup that they can no longer use.
 //
 // Describe the threads in a Script. A Machine runs it, and takes requests between any two turns. A
-// Rehearsal cancels one thread at each of its steps, and lists what was left held.
+// Rehearsal cancels one thread at each of its steps, and lists what was left held. A Survey covers
+// every schedule and any number of targets, and gives an example of each finding.
 
 pub module
 
@@ -12,6 +13,7 @@ import ./core/moves
 import ./core/narrator
 import ./core/rehearsal
 import ./core/script
+import ./core/survey
 
 // Writing a script.
 pub type Script = script.Script
@@ -39,6 +41,8 @@ pub type Delivery = events.Delivery
 pub type Finding = machine.Finding
 pub type Rehearsal = rehearsal.Rehearsal
 pub type Trial = rehearsal.Trial
+pub type Survey = survey.Survey
+pub type Example = survey.Example
 pub type Move = moves.Move
 pub type Request = moves.Request
 pub type Narrator = narrator.Narrator

@@ -1,4 +1,6 @@
-import orderly { Cleanup, Condition, Local, Lock, Machine, Pool, Rehearsal, Script, Step, Thread }
+import orderly {
+  Cleanup, Condition, Local, Lock, Machine, Pool, Rehearsal, Script, Step, Survey, Thread,
+}
 import sim
 import tasks
 import ./model { as_step }
@@ -80,6 +82,7 @@ test "a script takes each of its own handles, and none beyond them" {
 type Call =
   | add_steps
   | rehearse
+  | survey
   | step
   | cancel
   | status
@@ -99,6 +102,7 @@ fn call_at_edge(call: Call, excess: Int) {
   match call {
     :add_steps => script.add_steps(thread, [])
     :rehearse => _ = Rehearsal(script, thread)
+    :survey => _ = Survey(script, [Thread(0), thread], 0)
     :step => machine.step(thread)
     :cancel => machine.cancel(thread)
     :status => _ = machine.status(thread)

@@ -1,0 +1,99 @@
+// Covers every way that a script can run, and keeps an example of each thing that can go wrong.
+
+import ./machine { Finding, Machine }
+import ./moves { Move }
+import ./script { Script, Thread }
+import ./trail { Choice, Trail }
+
+pub data Survey {
+  // One for each different finding. Those with fewer requests come first, and then they go by kind,
+  // in an audit's order, and by thread.
+  examples: List<Example>,
+  // This is false if the survey stopped at its limit, and so may have missed findings.
+  is_finished: Bool,
+  moves_tried: Size,
+  limit: Size,
+}
+
+// A finding, and a whole run that leaves it. In a finished survey, none has fewer requests.
+pub data Example {
+  finding: Finding,
+  request_count: Size,
+  // The findings of one run share its moves.
+  moves: Frozen<List<Move>>,
+}
+
+pub fn Survey.is_clean(self) -> Bool { @is_finished and @examples.is_empty() }
+
+// Tries every order of turns, with one request or none to each target, at any moment until it
+// starts to unwind. It stops early if that takes more than `limit` moves.
+pub fn Survey.new(script: Script, targets: [Thread], limit: Size = 5_000_000) -> Survey {
+  var search = Search { trail: Trail(script, targets) }, moves_tried: Size = 0
+  search.visit()
+  while moves_tried < limit and search.branches.pop() is some(branch) {
+    search.follow(branch)
+    moves_tried += 1
+  }
+
+  var examples = search.examples.values()
+  examples.sort_by(example => (example.request_count, place_in_audit(example.finding)))
+  Survey { examples, is_finished: search.branches.is_empty(), moves_tried, limit }
+}
+
+// Returns the place of a finding's kind, and its thread.
+fn place_in_audit(finding: Finding) -> (Int, Thread) {
+  match finding {
+    :lock_held(thread, _) => (0, thread)
+    :units_held(thread, _, _) => (1, thread)
+    :sections_open(thread, _) => (2, thread)
+    :stuck(thread, _) | :missed_wakeup(thread, _, _) => (3, thread)
+    :refused(thread, _, _) => (4, thread)
+  }
+}
+
+// The search is depth first, so that it reaches the ends of runs however large the script is.
+type Search {
+  trail: Trail,
+  // Where the search has yet to go, deepest last.
+  branches: List<Branch> = [],
+  examples: Map<Finding, Example> = Map(),
+}
+
+// A move to try after the trail's first `depth` moves. It stands for the later choices there too.
+type Branch { depth: Size, choice: Choice }
+
+// Tries one move.
+fn Search.follow(edit self, branch: Branch) {
+  @trail.rewind(branch.depth)
+  @add_branch(@trail.next_choice(branch.choice))
+  @trail.make(branch.choice)
+  @visit()
+}
+
+// Takes note of where the trail has got to, and of the ways on from there.
+fn Search.visit(edit self) {
+  if @trail.is_at_rest() { @keep_examples() }
+  @add_branch(@trail.next_choice())
+}
+
+fn Search.add_branch(edit self, choice: Choice?) {
+  if choice is some(next) {
+    @branches.push(Branch { depth: @trail.moves.size, choice: next })
+  }
+}
+
+fn Search.keep_examples(edit self) {
+  var ended = copy @trail.machine
+  findings = ended.run_and_audit().filter(finding => @needs_example(finding))
+  if findings.is_empty() { return }
+  moves = Frozen.of(@trail.moves)
+  for finding in findings {
+    @examples[finding] = Example { finding, request_count: @trail.request_count, moves }
+  }
+}
+
+// Whether the trail's run would be the first example of a finding, or a better one.
+fn Search.needs_example(self, finding: Finding) -> Bool {
+  known = @examples.get(finding) else return true
+  @trail.request_count < known.request_count
+}

@@ -1,0 +1,78 @@
+// The run that a survey is following. It can be wound back, to go another way from an earlier move.
+
+import ./machine { Machine }
+import ./moves { Move, make_request }
+import ./script { Script, Thread }
+
+// A move that has yet to be made. The turns are numbered first, by thread, and then the requests.
+pub type Choice = distinct Int
+
+pub type Trail {
+  pub readonly machine: Machine,
+  pub readonly moves: List<Move> = [],
+  pub readonly request_count: Size = 0,
+  // Whether each thread is a target that hasn't had its request.
+  is_unasked: SideTable<Thread, Bool>,
+  start: Machine,
+}
+
+pub fn Trail.new(script: Script, targets: [Thread]) -> Trail {
+  var is_unasked = SideTable<Thread, Bool>.filled(script.threads, false)
+  for target in targets { is_unasked[target] = true }
+  Trail { machine: Machine(script), is_unasked, start: Machine(script) }
+}
+
+pub fn Trail.may_request(self, thread: Thread) -> Bool {
+  @is_unasked[thread] and @machine.outcome(thread) is none
+}
+
+// Returns the first move that can be made, or the first after a given one.
+pub fn Trail.next_choice(self, after: Choice? = none) -> Choice? {
+  thread_count = @is_unasked.items.size
+  first = if after is some(choice) { Int(choice) + 1 } else { 0 }
+  for number in first..2 * thread_count {
+    is_possible = if number < thread_count {
+      @machine.status(Thread(number)).is_ready()
+    } else {
+      @may_request(Thread(number - thread_count))
+    }
+
+    if is_possible { return Choice(number) }
+  }
+
+  none
+}
+
+// Whether no thread can move. The run may end here, or go on with a request.
+pub fn Trail.is_at_rest(self) -> Bool {
+  not (@next_choice() is some(choice) and Int(choice) < @is_unasked.items.size)
+}
+
+pub fn Trail.make(edit self, choice: Choice) {
+  (number, thread_count) = (Int(choice), @is_unasked.items.size)
+  if number < thread_count {
+    @moves.push(:turn(@machine.step(Thread(number)) else panic("a chosen thread is ready")))
+  } else {
+    target = Thread(number - thread_count)
+    @moves.push(:request(make_request(edit @machine, target)))
+    @is_unasked[target] = false
+    @request_count += 1
+  }
+}
+
+// Takes back all but the first `depth` moves.
+pub fn Trail.rewind(edit self, depth: Size) {
+  if depth == @moves.size { return }
+  for move in @moves[depth..] {
+    if move is :request(request) {
+      @is_unasked[request.target] = true
+      @request_count -= 1
+    }
+  }
+
+  @moves.truncate(depth)
+  @machine = @start
+  for move in @moves {
+    if not move.replay(edit @machine) { panic("a run repeats exactly") }
+  }
+}

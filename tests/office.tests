@@ -1,0 +1,47 @@
+// The scripts that surveys are tested on.
+
+import orderly { Condition, Lock, Machine, Pool, Script, Step, Survey, Thread }
+
+pub const door = Lock(0)
+pub const gate = Lock(1)
+pub const ready = Condition(0)
+pub const buffers = Pool(0)
+pub const letters = Pool(1)
+
+// The first thread, in a script that has one of this name.
+pub const worker = Thread(0)
+pub const boss: List<Step> = [:cancel(worker), :join(worker)]
+
+pub fn office(threads: [(Str, [Step])]) -> Script {
+  var script = Script()
+  _ = script.add_lock("door")
+  _ = script.add_lock("gate")
+  _ = script.add_condition("ready", door)
+  _ = script.add_pool("buffers", 1)
+  _ = script.add_pool("letters")
+  handles = threads.map(((name, _)) => script.add_thread(name))
+  for index, (_, steps) in threads { script.add_steps(handles[index], steps) }
+  script
+}
+
+// Returns a survey, once each of its examples has been replayed.
+pub fn checked_survey(script: Script, targets: [Thread], limit: Size = 5_000_000) -> Survey {
+  survey = Survey(script, targets, limit)
+  for example in survey.examples {
+    var machine = Machine(script), asked = List<Thread>()
+    for move in example.moves {
+      if move is :request(request) {
+        expect targets.has(request.target) and not asked.has(request.target)
+        expect machine.outcome(request.target) is none
+        asked.push(request.target)
+      }
+
+      expect move.replay(edit machine)
+    }
+
+    expect asked.size == example.request_count
+    expect machine.next() is none and machine.run_and_audit().has(example.finding)
+  }
+
+  survey
+}

@@ -1,0 +1,65 @@
+import orderly { Finding, Script, Step, Survey, Thread }
+import ./office { boss, buffers, checked_survey, door, gate, letters, office, ready, worker }
+
+const other = Thread(1)
+
+// Each finding, after the number of requests in its example.
+fn found(survey: Survey) -> List<(Size, Finding)> {
+  survey.examples.map(example => (example.request_count, example.finding))
+}
+
+test "a run may end with its request unmade, or have it while every thread sleeps" {
+  script = office([("worker", [:lock(door), :wait(ready), :unlock(door)])])
+  expect found(checked_survey(script, [worker]))
+    == [(0, :stuck(worker, :waiting(ready))), (1, :lock_held(worker, door))]
+  expect found(checked_survey(script, [])) == [(0, :stuck(worker, :waiting(ready)))]
+}
+
+test "the script's own cancel isn't a request" {
+  steps: List<Step> = [:work(1), :test_cancel, :lock(door), :test_cancel, :unlock(door)]
+  survey = checked_survey(office([("worker", steps), ("boss", boss)]), [worker])
+  expect found(survey) == [(0, :lock_held(worker, door))] and not survey.is_clean()
+}
+
+test "a refusal that takes a request is found" {
+  steps: List<Step> = [:push_cleanup(:unlock(door)), :test_cancel, :lock(door), :pop_cleanup]
+  expect found(checked_survey(office([("worker", steps)]), [worker]))
+    == [(1, :refused(worker, :cleanup(:unlock(door)), :lock_not_held))]
+}
+
+test "a finding is given once, however often a run repeats it" {
+  script = office([("worker", [:unlock(door), :unlock(door)])])
+  expect found(checked_survey(script, [worker, worker]))
+    == [(0, :refused(worker, :step(:unlock(door)), :lock_not_held))]
+}
+
+test "findings go by their requests, then by kind, and then by thread" {
+  script = office([
+    ("worker", [:unprotect, :lock(gate), :acquire(buffers), :test_cancel, :release(buffers)]),
+    ("other", [:lock(door), :protect]),
+    ("idler", [:acquire(letters)]),
+  ])
+
+  expect found(checked_survey(script, [worker])) == [
+    (0, :lock_held(worker, gate)),
+    (0, :lock_held(other, door)),
+    (0, :sections_open(other, 1)),
+    (0, :stuck(Thread(2), :acquiring(letters))),
+    (0, :refused(worker, :step(:unprotect), :no_open_section)),
+    (1, :units_held(worker, buffers, 1)),
+  ]
+}
+
+test "a survey finishes if it needs just its limit, and one that stops isn't clean" {
+  script = office([("worker", [:lock(door), :unlock(door)])])
+  expect Survey(script, [], 3).is_clean()
+  limit = each(0..3)
+  stopped = Survey(script, [], limit)
+  expect not stopped.is_finished and stopped.moves_tried == limit and not stopped.is_clean()
+}
+
+test "a script with no threads is clean, without a move" {
+  expect Survey(Script(), [], 0).is_clean()
+}
+
+test "the default limit is 5,000,000 moves" { expect Survey(Script(), []).limit == 5_000_000 }
