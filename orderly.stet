@@ -43,6 +43,7 @@ pub type Rehearsal = rehearsal.Rehearsal
 pub type Trial = rehearsal.Trial
 pub type Survey = survey.Survey
 pub type Example = survey.Example
+pub type Untried = survey.Untried
 pub type Move = moves.Move
 pub type Request = moves.Request
 pub type Narrator = narrator.Narrator

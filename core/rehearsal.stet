@@ -103,7 +103,7 @@ fn first_untried_step(trials: [Trial]) -> Int {
   last.steps_begun + Int(last.status is :running)
 }
 
-fn steps_from(first: Int, last: Size) -> List<Size> {
+internal fn steps_from(first: Int, last: Size) -> List<Size> {
   claim every step: Size { result.has(step) == (first <= step <= last) }
 
   var steps = List<Size>()

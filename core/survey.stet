@@ -2,6 +2,7 @@
 
 import ./machine { Finding, Machine }
 import ./moves { Move }
+import ./rehearsal { steps_from }
 import ./script { Script, Thread }
 import ./trail { Choice, Trail }
 
@@ -9,6 +10,8 @@ pub data Survey {
   // One for each different finding. Those with fewer requests come first, and then they go by kind,
   // in an audit's order, and by thread.
   examples: List<Example>,
+  // One for each target that has untried steps, in the script's order, if the survey finished.
+  untried: List<Untried>,
   // This is false if the survey stopped at its limit, and so may have missed findings.
   is_finished: Bool,
   moves_tried: Size,
@@ -23,12 +26,17 @@ pub data Example {
   moves: Frozen<List<Move>>,
 }
 
-pub fn Survey.is_clean(self) -> Bool { @is_finished and @examples.is_empty() }
+// The steps that no run has a request after, in order and numbered from 1.
+pub data Untried { target: Thread, steps: List<Size> }
+
+pub fn Survey.is_clean(self) -> Bool {
+  @is_finished and @examples.is_empty() and @untried.is_empty()
+}
 
 // Tries every order of turns, with one request or none to each target, at any moment until it
 // starts to unwind. It stops early if that takes more than `limit` moves.
 pub fn Survey.new(script: Script, targets: [Thread], limit: Size = 5_000_000) -> Survey {
-  var search = Search { trail: Trail(script, targets) }, moves_tried: Size = 0
+  var search = Search(script, targets), moves_tried: Size = 0
   search.visit()
   while moves_tried < limit and search.branches.pop() is some(branch) {
     search.follow(branch)
@@ -37,7 +45,9 @@ pub fn Survey.new(script: Script, targets: [Thread], limit: Size = 5_000_000) ->
 
   var examples = search.examples.values()
   examples.sort_by(example => (example.request_count, place_in_audit(example.finding)))
-  Survey { examples, is_finished: search.branches.is_empty(), moves_tried, limit }
+  is_finished = search.branches.is_empty()
+  untried: List<Untried> = if is_finished { search.untried(script) } else { [] }
+  Survey { examples, untried, is_finished, moves_tried, limit }
 }
 
 // Returns the place of a finding's kind, and its thread.
@@ -57,10 +67,19 @@ type Search {
   // Where the search has yet to go, deepest last.
   branches: List<Branch> = [],
   examples: Map<Finding, Example> = Map(),
+  // The last step of each target that's tried. Every earlier one is tried on the way to it.
+  last_tried_steps: Map<Thread, Size>,
 }
 
 // A move to try after the trail's first `depth` moves. It stands for the later choices there too.
 type Branch { depth: Size, choice: Choice }
+
+fn Search.new(script: Script, targets: [Thread]) -> Search {
+  Search {
+    trail: Trail(script, targets),
+    last_tried_steps: Map.of(targets.sorted(), target => (target, 0)),
+  }
+}
 
 // Tries one move.
 fn Search.follow(edit self, branch: Branch) {
@@ -72,6 +91,7 @@ fn Search.follow(edit self, branch: Branch) {
 
 // Takes note of where the trail has got to, and of the ways on from there.
 fn Search.visit(edit self) {
+  @note_tried_steps()
   if @trail.is_at_rest() { @keep_examples() }
   @add_branch(@trail.next_choice())
 }
@@ -80,6 +100,23 @@ fn Search.add_branch(edit self, choice: Choice?) {
   if choice is some(next) {
     @branches.push(Branch { depth: @trail.moves.size, choice: next })
   }
+}
+
+fn Search.note_tried_steps(edit self) {
+  for target, edit last in @last_tried_steps {
+    if @trail.may_request(target) and @trail.machine.status(target) is :running {
+      last = max(last, @trail.machine.steps_begun(target))
+    }
+  }
+}
+
+fn Search.untried(self, script: Script) -> List<Untried> {
+  @last_tried_steps
+    .map((target, last) => Untried {
+      target,
+      steps: steps_from(last + 1, script.threads[target].steps.size),
+    })
+    .filter(untried => not untried.steps.is_empty())
 }
 
 fn Search.keep_examples(edit self) {

@@ -1,4 +1,4 @@
-import orderly { Finding, Script, Step, Survey, Thread }
+import orderly { Finding, Script, Step, Survey, Thread, Untried }
 import ./office { boss, buffers, checked_survey, door, gate, letters, office, ready, worker }
 
 const other = Thread(1)
@@ -56,6 +56,36 @@ test "a survey finishes if it needs just its limit, and one that stops isn't cle
   limit = each(0..3)
   stopped = Survey(script, [], limit)
   expect not stopped.is_finished and stopped.moves_tried == limit and not stopped.is_clean()
+}
+
+test "a step is tried if any run has a request after it" {
+  steps: List<Step> = [:work(1), :test_cancel, :lock(door), :test_cancel, :unlock(door)]
+  expect Survey(office([("worker", steps), ("boss", boss)]), [worker]).untried == []
+}
+
+test "a request inside a step's wait doesn't make that step tried" {
+  survey = Survey(office([("worker", [:acquire(letters)]), ("boss", boss)]), [worker])
+  expect survey.untried == [Untried { target: worker, steps: [1] }]
+  expect survey.examples.is_empty() and survey.is_finished and not survey.is_clean()
+}
+
+test "the step that a target is always stuck in is untried, and so are the later ones" {
+  script = office([("worker", [:work(1), :acquire(letters), :work(3)])])
+  expect Survey(script, [worker]).untried == [Untried { target: worker, steps: [2, 3] }]
+}
+
+test "a step is tried if it takes a request to another target to get there" {
+  script = office([("worker", [:join(other)]), ("other", [:acquire(letters)])])
+  expect Survey(script, [worker]).untried == [Untried { target: worker, steps: [1] }]
+  expect Survey(script, [worker, other]).untried == [Untried { target: other, steps: [1] }]
+}
+
+test "untried steps go by the script's order, and an unfinished survey has none" {
+  script = office([("worker", [:acquire(letters)]), ("other", [:acquire(letters), :work(2)])])
+  survey = Survey(script, [other, worker, other])
+  expect survey.untried
+    == [Untried { target: worker, steps: [1] }, Untried { target: other, steps: [1, 2] }]
+  expect Survey(script, [other, worker], survey.moves_tried - 1).untried == []
 }
 
 test "a script with no threads is clean, without a move" {
