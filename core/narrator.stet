@@ -1,10 +1,11 @@
-// Puts events, findings and rehearsals into words, with the names that a script gave its handles.
+// Puts events, findings, rehearsals and surveys into words, with a script's names for its handles.
 
 import ./events { Action, Effect, Event, Misuse, Status }
 import ./machine { Finding }
 import ./moves { Move }
 import ./rehearsal { Rehearsal }
 import ./script { Script, Step, Thread }
+import ./survey { Example, Survey }
 
 pub type Narrator { script: read Script }
 
@@ -19,12 +20,44 @@ pub fn Narrator.rehearsal(self, rehearsal: Rehearsal) -> Text {
     text.add("\n{@section(heading, trial.findings)}")
   }
 
-  if rehearsal.untried_steps is [first, ..] and rehearsal.untried_steps is [.., last] {
-    steps = if first == last { "step {first}" } else { "steps {first} to {last}" }
-    text.add("\nNot tried: {steps} of {rehearsal.target.name}")
+  if @not_tried(rehearsal.target, rehearsal.untried_steps) is some(line) { text.add("\n{line}") }
+  text
+}
+
+// Returns a line for each finding, with its example indented below it. The last lines give the
+// steps that weren't tried, or say that the survey is unfinished.
+pub fn Narrator.survey(self, survey: Survey) -> Text {
+  if survey.is_clean() { return "Every schedule: clean" }
+  var parts = survey.examples.map(example => @example(example))
+  parts.append(survey.untried.filter_map(untried => @not_tried(untried.target, untried.steps)))
+  if not survey.is_finished {
+    parts.push("Stopped at the limit of {counted(survey.limit, "move")}")
   }
 
+  parts.join("\n")
+}
+
+fn Narrator.example(self, example: Example) -> Text {
+  requests = if example.request_count == 0 {
+    "no request"
+  } else {
+    counted(example.request_count, "request")
+  }
+
+  var text = "With {requests}: {@finding(example.finding)}"
+  for move in example.moves { text.add("\n  {@move(move)}") }
   text
+}
+
+// Unlike `with_noun`, this puts no commas in the number.
+fn counted(count: Size, noun: Str) -> Text {
+  if count == 1 { "1 {noun}" } else { "{count} {noun}s" }
+}
+
+fn Narrator.not_tried(self, target: Thread, untried_steps: [Size]) -> Text? {
+  (first, last) = (try untried_steps.first(), try untried_steps.last())
+  steps = if first == last { "step {first}" } else { "steps {first} to {last}" }
+  "Not tried: {steps} of {target.name}"
 }
 
 fn Narrator.section(self, heading: Str, findings: [Finding]) -> Text {
