@@ -55,6 +55,9 @@ pub fn Board.first(self, queue: Queue) -> Thread? {
   Thread(try @queues.first(@numbering.of_queue(queue)))
 }
 
+// Returns the thread that's next in line after this one.
+pub fn Board.behind(self, thread: Thread) -> Thread? { Thread(try @queues.behind(u32(thread))) }
+
 // Gives a thread a status, and puts it at the back of that status's queue.
 pub fn Board.move(edit self, thread: Thread, status: Status) {
   claim @statuses == (old @statuses).with_item_at(Int(thread), status)

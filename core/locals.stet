@@ -37,5 +37,8 @@ pub fn Locals.remove_newest(edit self, thread: Thread) -> (Local, Int)? {
   none
 }
 
+// Returns how many entries a thread's unwinding has yet to go through, including cleared ones.
+pub fn Locals.entry_count(self, thread: Thread) -> Size { @order[thread].size }
+
 // How many values are set, in all threads together.
 pub spec fn Locals.count(self) -> Int { @values.size }

@@ -11,6 +11,7 @@ part machine/locks
 part machine/pools
 part machine/progress
 part machine/rules
+part machine/snapshots
 
 import random
 import ./board { Board, Queue }

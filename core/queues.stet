@@ -54,6 +54,12 @@ pub fn Queues.first(self, queue: Size) -> u32? {
   if node < @member_count { node } else { none }
 }
 
+// Returns the next member of the same queue, or none if this is the last or is in no queue.
+pub fn Queues.behind(self, member: u32) -> u32? {
+  node = @links[member].next
+  if node < @member_count and node != member { node } else { none }
+}
+
 // Takes a member out of whichever queue it's in, if any.
 pub fn Queues.remove(edit self, member: u32) {
   require member < @member_count

@@ -1,6 +1,7 @@
 // Covers every way that a script can run, and keeps an example of each thing that can go wrong.
 
-import ./machine { Finding, Machine }
+import ./events { Event }
+import ./machine { Fact, Finding }
 import ./moves { Move }
 import ./rehearsal { steps_from }
 import ./script { Script, Thread }
@@ -67,6 +68,10 @@ type Search {
   // Where the search has yet to go, deepest last.
   branches: List<Branch> = [],
   examples: Map<Finding, Example> = Map(),
+  // The fewest requests with which each snapshot has been reached.
+  visits: Map<List<Fact>, Size> = Map(),
+  // The trail has a refusal that needs an example, so it has to be followed to the end of a run.
+  owes_example: Bool = false,
   // The last step of each target that's tried. Every earlier one is tried on the way to it.
   last_tried_steps: Map<Thread, Size>,
 }
@@ -85,15 +90,29 @@ fn Search.new(script: Script, targets: [Thread]) -> Search {
 fn Search.follow(edit self, branch: Branch) {
   @trail.rewind(branch.depth)
   @add_branch(@trail.next_choice(branch.choice))
-  @trail.make(branch.choice)
+  if @trail.make(branch.choice) is :turn(Event { thread, action, effect: :refused(misuse) })
+      and @needs_example(:refused(thread, action, misuse)) {
+    @owes_example = true
+  }
+
   @visit()
 }
 
 // Takes note of where the trail has got to, and of the ways on from there.
 fn Search.visit(edit self) {
+  if not @record_visit() and not @owes_example { return }
   @note_tried_steps()
   if @trail.is_at_rest() { @keep_examples() }
   @add_branch(@trail.next_choice())
+}
+
+// Returns false if the search has already gone on from the same place, with no more requests. It
+// has then found all that lies beyond, since no run comes to a place twice.
+fn Search.record_visit(edit self) -> Bool {
+  edit fewest = @visits.get_or_insert(@trail.snapshot(), @trail.request_count + 1)
+  if fewest <= @trail.request_count { return false }
+  fewest = @trail.request_count
+  true
 }
 
 fn Search.add_branch(edit self, choice: Choice?) {
@@ -120,6 +139,7 @@ fn Search.untried(self, script: Script) -> List<Untried> {
 }
 
 fn Search.keep_examples(edit self) {
+  @owes_example = false
   var ended = copy @trail.machine
   findings = ended.run_and_audit().filter(finding => @needs_example(finding))
   if findings.is_empty() { return }

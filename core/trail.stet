@@ -1,6 +1,6 @@
 // The run that a survey is following. It can be wound back, to go another way from an earlier move.
 
-import ./machine { Machine }
+import ./machine { Fact, Machine }
 import ./moves { Move, make_request }
 import ./script { Script, Thread }
 
@@ -26,6 +26,8 @@ pub fn Trail.may_request(self, thread: Thread) -> Bool {
   @is_unasked[thread] and @machine.outcome(thread) is none
 }
 
+pub fn Trail.snapshot(self) -> List<Fact> { @machine.snapshot(@is_unasked) }
+
 // Returns the first move that can be made, or the first after a given one.
 pub fn Trail.next_choice(self, after: Choice? = none) -> Choice? {
   thread_count = @is_unasked.items.size
@@ -48,16 +50,19 @@ pub fn Trail.is_at_rest(self) -> Bool {
   not (@next_choice() is some(choice) and Int(choice) < @is_unasked.items.size)
 }
 
-pub fn Trail.make(edit self, choice: Choice) {
+pub fn Trail.make(edit self, choice: Choice) -> Move {
   (number, thread_count) = (Int(choice), @is_unasked.items.size)
-  if number < thread_count {
-    @moves.push(:turn(@machine.step(Thread(number)) else panic("a chosen thread is ready")))
+  move: Move = if number < thread_count {
+    :turn(@machine.step(Thread(number)) else panic("a chosen thread is ready"))
   } else {
     target = Thread(number - thread_count)
-    @moves.push(:request(make_request(edit @machine, target)))
     @is_unasked[target] = false
     @request_count += 1
+    :request(make_request(edit @machine, target))
   }
+
+  @moves.push(move)
+  move
 }
 
 // Takes back all but the first `depth` moves.

@@ -12,6 +12,30 @@ pub const letters = Pool(1)
 pub const worker = Thread(0)
 pub const boss: List<Step> = [:cancel(worker), :join(worker)]
 
+pub const reader: List<Step> = [
+  :lock(door),
+  :push_cleanup(:unlock(door)),
+  :wait_for(ready, letters),
+  :acquire(letters),
+  :pop_cleanup,
+  :consume(letters),
+]
+
+pub fn sendings(count: Size) -> List<Step> {
+  sending: List<Step> = [:lock(door), :produce(letters), :signal(ready), :unlock(door)]
+  List.filled(count, sending).join([])
+}
+
+// The readers come first, and then a sender with a letter for each.
+pub fn post_office(reader_count: Size) -> Script {
+  var script = office([])
+  for _ in 0..reader_count { _ = script.add_thread("reader", reader) }
+  _ = script.add_thread("sender", sendings(reader_count))
+  script
+}
+
+pub fn first_threads(count: Size) -> List<Thread> { List.filled_by(count, index => Thread(index)) }
+
 pub fn office(threads: [(Str, [Step])]) -> Script {
   var script = Script()
   _ = script.add_lock("door")

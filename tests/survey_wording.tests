@@ -1,5 +1,8 @@
-import orderly { Narrator, Script, Step, Thread }
-import ./office { boss, checked_survey, door, letters, office, ready, worker }
+import orderly { Lock, Narrator, Script, Step, Thread }
+import ./office {
+  boss, buffers, checked_survey, door, first_threads, gate, letters, office, post_office, reader,
+  ready, sendings, worker,
+}
 
 const other = Thread(1)
 
@@ -79,4 +82,69 @@ test "a clean survey is one line, and an unfinished one ends with its limit" {
       worker: finish as completed
     Stopped at the limit of 2 moves
     """
+}
+
+// If it's canceled, its cleanups take both locks in this order, and then give them up.
+fn locks_when_canceled(first: Lock, second: Lock) -> List<Step> {
+  pushes: List<Step> = [
+    :push_cleanup(:unlock(first)),
+    :push_cleanup(:unlock(second)),
+    :push_cleanup(:lock(second)),
+    :push_cleanup(:lock(first)),
+    :test_cancel,
+  ]
+  pushes + List.filled(4, Step.dismiss_cleanup)
+}
+
+fn deadlock(requests: Str) -> List<Text> {
+  [
+    "With {requests}: worker still holds gate",
+    "With {requests}: other still holds door",
+    "With {requests}: worker is stuck waiting to lock door",
+    "With {requests}: other is stuck waiting to lock gate",
+  ]
+}
+
+test "cleanups that deadlock only under a rare schedule are found" {
+  late: List<Step> =
+    List.filled(40, Step.work(1)) + [:lock(door), :lock(gate), :unlock(gate), :unlock(door)]
+  script = office([("worker", locks_when_canceled(gate, door)), ("other", late)])
+  expect headings(script, [worker]) == deadlock("1 request")
+}
+
+test "a deadlock that takes two requests is found only with two targets" {
+  script = office([
+    ("worker", locks_when_canceled(gate, door)),
+    ("other", locks_when_canceled(door, gate)),
+  ])
+  expect told(script, [worker]) == "Every schedule: clean"
+  expect told(script, [worker, worker]) == "Every schedule: clean"
+  expect headings(script, [worker, other]) == deadlock("2 requests")
+}
+
+test "a reader that's canceled after its wait leaves another asleep beside the letter" {
+  var careless = copy reader
+  careless.insert(3, :test_cancel)
+  script = office([("ann", careless), ("bo", reader), ("sender", sendings(1))])
+  expect headings(script, [Thread(0)]) == [
+    "With no request: ann is stuck waiting on ready",
+    "With no request: bo is stuck waiting on ready",
+    "With 1 request: bo is waiting on ready although letters isn't empty",
+  ]
+}
+
+test "three readers are clean with all as targets, and four with one" {
+  (reader_count, target_count) = each((3, 3), (4, 1))
+  (script, targets) = (post_office(reader_count), first_threads(target_count))
+  expect told(script, targets) == "Every schedule: clean"
+  expect told(script, targets, 1) == "Stopped at the limit of 1 move"
+  expect not checked_survey(script, targets, 1).is_clean()
+}
+
+test "an unfinished survey of a large script reaches the ends of runs" {
+  var script = post_office(30)
+  _ = script.add_thread("hoarder", [:acquire(buffers)])
+
+  expect headings(script, first_threads(30), 100_000)
+    == ["With no request: hoarder still holds 1 of buffers", "Stopped at the limit of 100000 moves"]
 }
