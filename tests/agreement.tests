@@ -61,7 +61,7 @@ test "a run ends only when nobody can move, and its audit lists what the model h
   }
 }
 
-fn holdings(model: Model) -> List<Finding> {
+pub fn holdings(model: Model) -> List<Finding> {
   var findings = List<Finding>()
   for lock in [Lock(0), Lock(1)] {
     for id, thread in model.threads {
@@ -79,7 +79,7 @@ fn holdings(model: Model) -> List<Finding> {
   findings
 }
 
-fn open_sections(model: Model) -> List<Finding> {
+pub fn open_sections(model: Model) -> List<Finding> {
   var findings = List<Finding>()
   for id, thread in model.threads {
     if thread.steps.is_empty() and thread.outcome is not none and thread.sections != 0 {
@@ -90,7 +90,7 @@ fn open_sections(model: Model) -> List<Finding> {
   findings
 }
 
-fn sleepers(model: Model) -> List<Finding> {
+pub fn sleepers(model: Model) -> List<Finding> {
   var findings = List<Finding>()
   for id, thread in model.threads {
     if thread.is_finished { continue }

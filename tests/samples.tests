@@ -6,13 +6,20 @@ import ./model { Model, ModelThread, as_step }
 
 pub const thread_count = 5
 
-// Returns the same script in two forms. It has two each of locks, conditions, pools and locals.
-pub fn sample(edit rng: Rng) -> (Script, Model) {
+// Returns the same script in two forms. It has two each of locks, conditions, pools and locals,
+// and `count` threads with fewer than `phrase_limit` phrases each.
+pub fn sample(
+  edit rng: Rng,
+  count: Size = thread_count,
+  phrase_limit: Size = 8,
+) -> (Script, Model) {
   model = Model {
-    threads: List.filled_by(thread_count, _ => ModelThread { steps: random_steps(edit rng) }),
+    threads: List.filled_by(count, _ => ModelThread {
+      steps: random_steps(edit rng, count, phrase_limit),
+    }),
     condition_locks: [Lock(0), Lock(rng.below(2))],
     units: [0, rng.below(3)],
-    destructors: [random_cleanup(edit rng), none],
+    destructors: [random_cleanup(edit rng, count), none],
   }
 
   var script = Script()
@@ -25,13 +32,13 @@ pub fn sample(edit rng: Rng) -> (Script, Model) {
   (script, model)
 }
 
-fn random_steps(edit rng: Rng) -> List<Step> {
+fn random_steps(edit rng: Rng, count: Size, phrase_limit: Size) -> List<Step> {
   var steps = List<Step>()
-  for _ in 0..rng.below(8) { steps.append(random_phrase(edit rng)) }
+  for _ in 0..rng.below(phrase_limit) { steps.append(random_phrase(edit rng, count)) }
   steps
 }
 
-fn random_phrase(edit rng: Rng) -> List<Step> {
+fn random_phrase(edit rng: Rng, count: Size) -> List<Step> {
   lock = Lock(usually_zero(edit rng))
   condition = Condition(usually_zero(edit rng))
   pool = Pool(usually_zero(edit rng))
@@ -47,12 +54,12 @@ fn random_phrase(edit rng: Rng) -> List<Step> {
     13 => [:dismiss_cleanup]
     14 => [:set_local(Local(rng.below(2)), rng.below(100))]
     15 => [:clear_local(Local(rng.below(2)))]
-    16 => [:push_cleanup(random_cleanup(edit rng))]
-    else => [as_step(random_cleanup(edit rng))]
+    16 => [:push_cleanup(random_cleanup(edit rng, count))]
+    else => [as_step(random_cleanup(edit rng, count))]
   }
 }
 
-fn random_cleanup(edit rng: Rng) -> Cleanup {
+fn random_cleanup(edit rng: Rng, count: Size) -> Cleanup {
   index = usually_zero(edit rng)
   match rng.below(10) {
     0 => :lock(Lock(index))
@@ -62,8 +69,8 @@ fn random_cleanup(edit rng: Rng) -> Cleanup {
     4 => :produce(Pool(index))
     5 => :release(Pool(index))
     6 => :consume(Pool(index))
-    7 => :join(Thread(rng.below(thread_count)))
-    8 => :cancel(Thread(rng.below(thread_count)))
+    7 => :join(Thread(rng.below(count)))
+    8 => :cancel(Thread(rng.below(count)))
     else => :work(u32(rng.below(100)))
   }
 }
