@@ -78,6 +78,18 @@ internal fn Cleanup.step(self) -> Step {
   }
 }
 
+// Whether a step changes nothing that another thread can see, and does the same whatever other
+// threads and requests have done.
+internal fn Step.is_private(self) -> Bool {
+  match self {
+    :work(_) | :consume(_) | :protect | :unprotect | :push_cleanup(_) | :dismiss_cleanup => true
+    :set_local(_, _) | :clear_local(_) => true
+    :lock(_) | :unlock(_) | :wait(_) | :wait_for(_, _) | :signal(_) | :broadcast(_) => false
+    :produce(_) | :acquire(_) | :release(_) | :join(_) | :cancel(_) | :test_cancel => false
+    :pop_cleanup => false
+  }
+}
+
 internal data ThreadEntry { name: Text, steps: List<Step> = [] }
 internal data LockEntry { name: Text }
 internal data ConditionEntry { name: Text, lock: Lock }

@@ -34,7 +34,7 @@ pub fn Survey.is_clean(self) -> Bool {
   @is_finished and @examples.is_empty() and @untried.is_empty()
 }
 
-// Tries every order of turns, with one request or none to each target, at any moment until it
+// Covers every order of turns, with one request or none to each target, at any moment until it
 // starts to unwind. It stops early if that takes more than `limit` moves.
 pub fn Survey.new(script: Script, targets: [Thread], limit: Size = 5_000_000) -> Survey {
   var search = Search(script, targets), moves_tried: Size = 0
@@ -76,8 +76,9 @@ type Search {
   last_tried_steps: Map<Thread, Size>,
 }
 
-// A move to try after the trail's first `depth` moves. It stands for the later choices there too.
-type Branch { depth: Size, choice: Choice }
+// A move to try after the trail's first `depth` moves. Unless it's private, it stands for the later
+// choices there too.
+type Branch { depth: Size, choice: Choice, is_private: Bool = false }
 
 fn Search.new(script: Script, targets: [Thread]) -> Search {
   Search {
@@ -89,7 +90,7 @@ fn Search.new(script: Script, targets: [Thread]) -> Search {
 // Tries one move.
 fn Search.follow(edit self, branch: Branch) {
   @trail.rewind(branch.depth)
-  @add_branch(@trail.next_choice(branch.choice))
+  if not branch.is_private { @add_branch(@trail.next_choice(branch.choice)) }
   if @trail.make(branch.choice) is :turn(Event { thread, action, effect: :refused(misuse) })
       and @needs_example(:refused(thread, action, misuse)) {
     @owes_example = true
@@ -103,7 +104,11 @@ fn Search.visit(edit self) {
   if not @record_visit() and not @owes_example { return }
   @note_tried_steps()
   if @trail.is_at_rest() { @keep_examples() }
-  @add_branch(@trail.next_choice())
+  if @trail.private_choice() is some(choice) {
+    @branches.push(Branch { depth: @trail.moves.size, choice, is_private: true })
+  } else {
+    @add_branch(@trail.next_choice())
+  }
 }
 
 // Returns false if the search has already gone on from the same place, with no more requests. It

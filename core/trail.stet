@@ -45,6 +45,9 @@ pub fn Trail.next_choice(self, after: Choice? = none) -> Choice? {
   none
 }
 
+// Returns a move that can be made ahead of all others, without changing how any run ends.
+pub fn Trail.private_choice(self) -> Choice? { Choice(Int(try @machine.find_private_turn())) }
+
 // Whether no thread can move. The run may end here, or go on with a request.
 pub fn Trail.is_at_rest(self) -> Bool {
   not (@next_choice() is some(choice) and Int(choice) < @is_unasked.items.size)

@@ -88,6 +88,12 @@ test "untried steps go by the script's order, and an unfinished survey has none"
   expect Survey(script, [other, worker], survey.moves_tried - 1).untried == []
 }
 
+test "steps that no other thread can see don't multiply the moves" {
+  pushes = List.filled(6, Step.push_cleanup(:work(1)))
+  script = office([("a", pushes), ("b", pushes), ("c", pushes), ("d", pushes)])
+  expect Survey(script, [worker], 100_000).is_clean()
+}
+
 test "a script with no threads is clean, without a move" {
   expect Survey(Script(), [], 0).is_clean()
 }

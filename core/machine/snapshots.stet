@@ -1,4 +1,4 @@
-// How a survey tells that two runs have come to the same place.
+// How a survey tells that two runs have come to the same place, or are bound to.
 
 part of machine
 
@@ -62,4 +62,19 @@ fn Machine.standing(self, thread: Thread, is_target: Bool) -> Standing {
     },
     may_get_request: is_target and not is_unwinding,
   }
+}
+
+// Returns a thread whose next turn is a private step. Every run from here takes that turn sooner or
+// later, and would leave the same findings if it took it first.
+internal fn Machine.find_private_turn(self) -> Thread? {
+  for thread: Thread, entry in @script.threads {
+    if @status(thread) is :running
+        and @outcome(thread) is none
+        and entry.steps.get(@steps_begun(thread)) is some(step)
+        and step.is_private() {
+      return thread
+    }
+  }
+
+  none
 }
