@@ -13,13 +13,20 @@ pub type Trail {
   pub readonly request_count: Size = 0,
   // Whether each thread is a target that hasn't had its request.
   is_unasked: SideTable<Thread, Bool>,
-  start: Machine,
+  // Earlier machines of this run, oldest first. The first is always the one that it started with.
+  checkpoints: List<Checkpoint>,
 }
+
+type Checkpoint { depth: Size, machine: Machine }
+
+// Replaying this many moves costs about as much as copying a small machine.
+const short_replay = 8
 
 pub fn Trail.new(script: Script, targets: [Thread]) -> Trail {
   var is_unasked = SideTable<Thread, Bool>.filled(script.threads, false)
   for target in targets { is_unasked[target] = true }
-  Trail { machine: Machine(script), is_unasked, start: Machine(script) }
+  machine = Machine(script)
+  Trail { machine, is_unasked, checkpoints: [Checkpoint { depth: 0, machine }] }
 }
 
 pub fn Trail.may_request(self, thread: Thread) -> Bool {
@@ -79,8 +86,27 @@ pub fn Trail.rewind(edit self, depth: Size) {
   }
 
   @moves.truncate(depth)
-  @machine = @start
-  for move in @moves {
-    if not move.replay(edit @machine) { panic("a run repeats exactly") }
+  while @checkpoints[@checkpoints.size - 1].depth > depth { _ = @checkpoints.pop() }
+  @catch_up()
+}
+
+// Remakes the machine from the last checkpoint. A copy at every move wouldn't fit in memory for a
+// large script, so this leaves one halfway, another halfway from there, and so on.
+fn Trail.catch_up(edit self) {
+  var depth = @checkpoints[@checkpoints.size - 1].depth
+  @machine = @checkpoints[@checkpoints.size - 1].machine
+  while @moves.size - depth > short_replay {
+    halfway = (depth + @moves.size) / 2
+    retrace(@moves[depth..halfway], edit @machine)
+    @checkpoints.push(Checkpoint { depth: halfway, machine: @machine })
+    depth = halfway
+  }
+
+  retrace(@moves[depth..], edit @machine)
+}
+
+fn retrace(moves: [Move], edit machine: Machine) {
+  for move in moves {
+    if not move.replay(edit machine) { panic("a run repeats exactly") }
   }
 }

@@ -94,6 +94,15 @@ test "steps that no other thread can see don't multiply the moves" {
   expect Survey(script, [worker], 100_000).is_clean()
 }
 
+test "a long run is wound back without replaying all of it for each request" {
+  var steps = List.filled(40_000, Step.test_cancel)
+  steps[20] = :lock(door)
+  steps[22] = :unlock(door)
+  survey = checked_survey(office([("worker", steps)]), [worker])
+  expect found(survey) == [(1, :lock_held(worker, door))]
+  expect survey.is_finished and survey.untried.is_empty()
+}
+
 test "a script with no threads is clean, without a move" {
   expect Survey(Script(), [], 0).is_clean()
 }
