@@ -1,11 +1,12 @@
 // Covers every way that a script can run, and keeps an example of each thing that can go wrong.
 
 import ./events { Event }
-import ./machine { Fact, Finding }
+import ./machine { Finding }
 import ./moves { Move }
 import ./rehearsal { steps_from }
 import ./script { Script, Thread }
 import ./trail { Choice, Trail }
+import ./visits { Visits }
 
 pub data Survey {
   // One for each different finding. Those with fewer requests come first, and then they go by kind,
@@ -68,8 +69,7 @@ type Search {
   // Where the search has yet to go, deepest last.
   branches: List<Branch> = [],
   examples: Map<Finding, Example> = Map(),
-  // The fewest requests with which each snapshot has been reached.
-  visits: Map<List<Fact>, Size> = Map(),
+  visits: Visits = Visits(),
   // The trail has a refusal that needs an example, so it has to be followed to the end of a run.
   owes_example: Bool = false,
   // The last step of each target that's tried. Every earlier one is tried on the way to it.
@@ -101,7 +101,9 @@ fn Search.follow(edit self, branch: Branch) {
 
 // Takes note of where the trail has got to, and of the ways on from there.
 fn Search.visit(edit self) {
-  if not @record_visit() and not @owes_example { return }
+  // No run comes to a place twice, so an earlier visit has already found all that lies beyond.
+  is_new = @visits.record(@trail.snapshot(), @trail.request_count)
+  if not is_new and not @owes_example { return }
   @note_tried_steps()
   if @trail.is_at_rest() { @keep_examples() }
   if @trail.private_choice() is some(choice) {
@@ -109,15 +111,6 @@ fn Search.visit(edit self) {
   } else {
     @add_branch(@trail.next_choice())
   }
-}
-
-// Returns false if the search has already gone on from the same place, with no more requests. It
-// has then found all that lies beyond, since no run comes to a place twice.
-fn Search.record_visit(edit self) -> Bool {
-  edit fewest = @visits.get_or_insert(@trail.snapshot(), @trail.request_count + 1)
-  if fewest <= @trail.request_count { return false }
-  fewest = @trail.request_count
-  true
 }
 
 fn Search.add_branch(edit self, choice: Choice?) {
