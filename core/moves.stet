@@ -1,8 +1,8 @@
 // A run, written down so that it can be read and made again.
 
 import ./events { Event, Status }
-import ./machine { Machine }
-import ./script { Thread }
+import ./machine { Finding, Machine }
+import ./script { Script, Thread }
 
 pub type Move = turn(Event) | request(Request)
 
@@ -16,6 +16,22 @@ pub fn Move.replay(self, edit machine: Machine) -> Bool {
     :turn(event) => machine.step(event.thread) == event
     :request(request) => make_request(edit machine, request.target) == request
   }
+}
+
+// Replays a run on a new machine, and returns its audit. Returns none if a move goes differently,
+// or if some thread can still move at the end.
+internal fn audit_after(script: Script, moves: [Move]) -> List<Finding>? {
+  var machine = Machine(script)
+  if not replay_all(moves, edit machine) or machine.next() is not none { return none }
+  machine.run_and_audit()
+}
+
+internal fn replay_all(moves: [Move], edit machine: Machine) -> Bool {
+  for move in moves {
+    if not move.replay(edit machine) { return false }
+  }
+
+  true
 }
 
 internal fn make_request(edit machine: Machine, target: Thread) -> Request {

@@ -2,7 +2,7 @@
 
 import ./events { Event }
 import ./machine { Finding }
-import ./moves { Move }
+import ./moves { Move, audit_after }
 import ./rehearsal { steps_from }
 import ./script { Script, Thread }
 import ./trail { Choice, Trail }
@@ -38,6 +38,11 @@ pub fn Survey.is_clean(self) -> Bool {
 // Covers every order of turns, with one request or none to each target, at any moment until it
 // starts to unwind. It stops early if that takes more than `limit` moves.
 pub fn Survey.new(script: Script, targets: [Thread], limit: Size = 5_000_000) -> Survey {
+  // Each example is a whole run, and its audit has the finding.
+  claim every example in result.examples {
+    audit_after(script, example.moves) is some(findings) and findings.has(example.finding)
+  }
+
   var search = Search(script, targets), moves_tried: Size = 0
   search.visit()
   while moves_tried < limit and search.branches.pop() is some(branch) {
@@ -48,7 +53,7 @@ pub fn Survey.new(script: Script, targets: [Thread], limit: Size = 5_000_000) ->
   var examples = search.examples.values()
   examples.sort_by(example => (example.request_count, place_in_audit(example.finding)))
   is_finished = search.branches.is_empty()
-  untried: List<Untried> = if is_finished { search.untried(script) } else { [] }
+  untried: List<Untried> = if is_finished { search.untried() } else { [] }
   Survey { examples, untried, is_finished, moves_tried, limit }
 }
 
@@ -65,6 +70,7 @@ fn place_in_audit(finding: Finding) -> (Int, Thread) {
 
 // The search is depth first, so that it reaches the ends of runs however large the script is.
 type Search {
+  script: read Script,
   trail: Trail,
   // Where the search has yet to go, deepest last.
   branches: List<Branch> = [],
@@ -75,6 +81,9 @@ type Search {
   // The last step of each target that's tried. Every earlier one is tried on the way to it.
   last_tried_steps: Map<Thread, Size>,
 }
+  claim every _, example in @examples {
+    audit_after(@script, example.moves) is some(findings) and findings.has(example.finding)
+  }
 
 // A move to try after the trail's first `depth` moves. Unless it's private, it stands for the later
 // choices there too.
@@ -82,6 +91,7 @@ type Branch { depth: Size, choice: Choice, is_private: Bool = false }
 
 fn Search.new(script: Script, targets: [Thread]) -> Search {
   Search {
+    script,
     trail: Trail(script, targets),
     last_tried_steps: Map.of(targets.sorted(), target => (target, 0)),
   }
@@ -127,11 +137,11 @@ fn Search.note_tried_steps(edit self) {
   }
 }
 
-fn Search.untried(self, script: Script) -> List<Untried> {
+fn Search.untried(self) -> List<Untried> {
   @last_tried_steps
     .map((target, last) => Untried {
       target,
-      steps: steps_from(last + 1, script.threads[target].steps.size),
+      steps: steps_from(last + 1, @script.threads[target].steps.size),
     })
     .filter(untried => not untried.steps.is_empty())
 }
@@ -139,11 +149,15 @@ fn Search.untried(self, script: Script) -> List<Untried> {
 fn Search.keep_examples(edit self) {
   @owes_example = false
   var ended = copy @trail.machine
-  findings = ended.run_and_audit().filter(finding => @needs_example(finding))
-  if findings.is_empty() { return }
+  if not ended.run_and_audit().any(finding => @needs_example(finding)) { return }
+
+  // The findings are taken from a replay, so that no slip in winding back can give a false example.
   moves = Frozen.of(@trail.moves)
+  findings = audit_after(@script, moves) else panic("the trail is a whole run")
   for finding in findings {
-    @examples[finding] = Example { finding, request_count: @trail.request_count, moves }
+    if @needs_example(finding) {
+      @examples[finding] = Example { finding, request_count: @trail.request_count, moves }
+    }
   }
 }
 

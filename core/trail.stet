@@ -1,7 +1,7 @@
 // The run that a survey is following. It can be wound back, to go another way from an earlier move.
 
 import ./machine { Fact, Machine }
-import ./moves { Move, make_request }
+import ./moves { Move, make_request, replay_all }
 import ./script { Script, Thread }
 
 // A move that has yet to be made. The turns are numbered first, by thread, and then the requests.
@@ -106,7 +106,5 @@ fn Trail.catch_up(edit self) {
 }
 
 fn retrace(moves: [Move], edit machine: Machine) {
-  for move in moves {
-    if not move.replay(edit machine) { panic("a run repeats exactly") }
-  }
+  if not replay_all(moves, edit machine) { panic("a run repeats exactly") }
 }
