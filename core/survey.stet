@@ -32,6 +32,8 @@ pub data Example {
 pub data Untried { target: Thread, steps: List<Size> }
 
 pub fn Survey.is_clean(self) -> Bool {
+  claim result == (@is_finished and @examples.size == 0 and @untried.size == 0)
+
   @is_finished and @examples.is_empty() and @untried.is_empty()
 }
 
@@ -43,6 +45,15 @@ pub fn Survey.new(script: Script, targets: [Thread], limit: Size = 5_000_000) ->
     audit_after(script, example.moves) is some(findings) and findings.has(example.finding)
   }
 
+  // It's finished only if the search has no move left to try. It stops short only at its limit, and
+  // then isn't clean.
+  claim last Search.sorted_examples(ended) returned _
+    and result.is_finished == (ended.branches.size == 0)
+  claim result.limit == limit and result.moves_tried <= limit
+  claim if not result.is_finished {
+    result.moves_tried == limit and result.untried.size == 0 and not result.is_clean()
+  }
+
   var search = Search(script, targets), moves_tried: Size = 0
   search.visit()
   while moves_tried < limit and search.branches.pop() is some(branch) {
@@ -50,11 +61,9 @@ pub fn Survey.new(script: Script, targets: [Thread], limit: Size = 5_000_000) ->
     moves_tried += 1
   }
 
-  var examples = search.examples.values()
-  examples.sort_by(example => (example.request_count, place_in_audit(example.finding)))
   is_finished = search.branches.is_empty()
   untried: List<Untried> = if is_finished { search.untried() } else { [] }
-  Survey { examples, untried, is_finished, moves_tried, limit }
+  Survey { examples: search.sorted_examples(), untried, is_finished, moves_tried, limit }
 }
 
 // Returns the place of a finding's kind, and its thread.
@@ -144,6 +153,10 @@ fn Search.untried(self) -> List<Untried> {
       steps: steps_from(last + 1, @script.threads[target].steps.size),
     })
     .filter(untried => not untried.steps.is_empty())
+}
+
+fn Search.sorted_examples(self) -> List<Example> {
+  @examples.values().sorted_by(example => (example.request_count, place_in_audit(example.finding)))
 }
 
 fn Search.keep_examples(edit self) {
