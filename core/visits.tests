@@ -1,7 +1,7 @@
 test "a snapshot is new until it's recorded, and again with fewer requests" {
   var visits = Visits()
   snapshot: List<Fact> = [:available(1), :owner(none)]
-  expect [2, 2, 3, 1, 1, 0, 0].map(requests => visits.record(snapshot, requests))
+  expect [3, 3, 4, 2, 2, 0, 0].map(requests => visits.record(snapshot, requests))
     == [true, false, false, true, false, true, false]
 }
 

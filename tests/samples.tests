@@ -13,10 +13,26 @@ pub fn sample(
   count: Size = thread_count,
   phrase_limit: Size = 8,
 ) -> (Script, Model) {
+  with_threads(List.filled_by(count, _ => random_steps(edit rng, count, phrase_limit)), edit rng)
+}
+
+// The same, but with loose steps and many cancellation points, so that a thread can end in many
+// ways.
+pub fn jumpy_sample(edit rng: Rng, count: Size, step_count: Size) -> (Script, Model) {
+  threads = List.filled_by(count, _ => List.filled_by(step_count, _ => loose_step(edit rng, count)))
+  with_threads(threads, edit rng)
+}
+
+fn loose_step(edit rng: Rng, count: Size) -> Step {
+  if rng.chance(0.3) { return :test_cancel }
+  phrase = random_phrase(edit rng, count)
+  phrase[rng.below(phrase.size)]
+}
+
+fn with_threads(step_lists: [List<Step>], edit rng: Rng) -> (Script, Model) {
+  count = step_lists.size
   model = Model {
-    threads: List.filled_by(count, _ => ModelThread {
-      steps: random_steps(edit rng, count, phrase_limit),
-    }),
+    threads: step_lists.map(steps => ModelThread { steps }),
     condition_locks: [Lock(0), Lock(rng.below(2))],
     units: [0, rng.below(3)],
     destructors: [random_cleanup(edit rng, count), none],

@@ -103,6 +103,25 @@ test "a long run is wound back without replaying all of it for each request" {
   expect survey.is_finished and survey.untried.is_empty()
 }
 
+test "runs that differ only in which cleanup is waiting are told apart" {
+  var steps = List<Step>()
+  for lock in [door, gate] {
+    steps.append([:push_cleanup(:lock(lock)), :test_cancel, :dismiss_cleanup])
+  }
+
+  expect Set.of(found(checked_survey(office([("worker", steps)]), [worker])))
+    == Set.of([(1, :lock_held(worker, door)), (1, :lock_held(worker, gate))])
+}
+
+test "runs that differ only in a request of the script's are told apart" {
+  script = office([
+    ("worker", [:protect, :join(other), :unprotect, :test_cancel, :lock(door)]),
+    ("other", [:test_cancel, :cancel(worker)]),
+  ])
+
+  expect found(checked_survey(script, [other])) == [(1, :lock_held(worker, door))]
+}
+
 test "a script with no threads is clean, without a move" {
   expect Survey(Script(), [], 0).is_clean()
 }

@@ -3,7 +3,7 @@ import random
 import ./model { Model }
 import ./office { checked_survey }
 import ./plain_survey { plain_survey }
-import ./samples { sample }
+import ./samples { jumpy_sample, sample }
 
 // Two threads with long scripts, or three or four with shorter ones. About half are targets.
 fn small_sample(seed: Int) -> (Script, Model, List<Thread>) {
@@ -38,6 +38,15 @@ test "a survey agrees with the plain one on 1,000 scripts" {
   for seed in 0..1000 {
     (script, model, targets) = small_sample(seed)
     compare_surveys(script, model, targets)
+  }
+}
+
+test "a survey agrees with the plain one on 300 scripts with many cancellation points" {
+  set_time_limit(120s)
+  for seed in 0..300 {
+    var rng = random.new(seed)
+    (script, model) = jumpy_sample(edit rng, 3, 4)
+    compare_surveys(script, model, [Thread(0), Thread(1)])
   }
 }
 

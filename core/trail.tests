@@ -1,0 +1,98 @@
+// A survey skips most runs, for two reasons. These tests check each reason at every place on random
+// runs, which notices a slip even in a script whose findings would come out the same.
+
+import random
+import ./machine { Finding }
+import /tests/samples { jumpy_sample, sample }
+
+fn Trail.choices(self) -> List<Choice> {
+  var choices = List<Choice>()
+  while @next_choice(choices.last()) is some(choice) { choices.push(choice) }
+  choices
+}
+
+// Where some moves lead, and what was refused on the way.
+type Result { snapshot: List<Fact>, refusals: List<(Thread, Text)> }
+
+fn Trail.after(self, choices: [Choice]) -> Result {
+  var trail = copy self, refusals = List<(Thread, Text)>()
+  for choice in choices {
+    if trail.make(choice) is :turn(event) and event.effect is :refused(misuse) {
+      refusals.push((event.thread, "{event.action} {misuse}"))
+    }
+  }
+
+  Result { snapshot: trail.snapshot(), refusals: refusals.sorted() }
+}
+
+// All that a survey could learn by going on from a place.
+type Outlook { results: List<(Choice, Result)>, ending: List<Finding>? }
+
+fn Trail.outlook(self) -> Outlook {
+  var machine = copy @machine
+  Outlook {
+    results: @choices().map(choice => (choice, @after([choice]))),
+    ending: if @is_at_rest() {
+      machine.run_and_audit().filter(finding => finding is not :refused(_, _, _))
+    } else {
+      none
+    },
+  }
+}
+
+// Looks at each place on a number of random runs of a script. Its first two threads are targets.
+fn wander(seed: Int, look: fn(Trail)) {
+  var rng = random.new(seed)
+  (script, _) = if seed % 2 == 0 { sample(edit rng, 3, 5) } else { jumpy_sample(edit rng, 3, 6) }
+  var trail = Trail(script, [Thread(0), Thread(1)])
+  for _ in 0..12 {
+    trail.rewind(rng.below(trail.moves.size + 1) / 2)
+    look(trail)
+    while rng.choice(trail.choices()) is some(choice) {
+      // Most requests are put off, or nearly all would come before the first few turns.
+      if Int(choice) >= 3 and rng.chance(0.8) { continue }
+      _ = trail.make(choice)
+      look(trail)
+    }
+  }
+}
+
+test "places with the same snapshot have the same outlook" {
+  set_time_limit(120s)
+  for seed in 0..4000 {
+    var outlooks = Map<List<Fact>, Outlook>()
+    wander(seed, trail => {
+      outlook = trail.outlook()
+      expect outlooks.get_or_insert(trail.snapshot(), outlook) == outlook
+    })
+  }
+}
+
+test "a private turn and any other move can be made in either order" {
+  set_time_limit(120s)
+  for seed in 0..4000 {
+    wander(seed, trail => {
+      private = trail.private_choice() else return
+      for other in trail.choices().filter(choice => choice != private) {
+        expect trail.after([private, other]) == trail.after([other, private])
+      }
+    })
+  }
+}
+
+test "the choices are the ready threads, and the unasked targets that aren't unwinding" {
+  for seed in 0..4000 {
+    wander(seed, trail => {
+      asked = trail.moves.filter_map(move => if move is :request(request) {
+        some(Int(request.target))
+      } else {
+        none
+      })
+
+      turns = [0, 1, 2].filter(id => trail.machine.status(Thread(id)).is_ready())
+      targets = [0, 1].filter(id => not asked.has(id) and trail.machine.outcome(Thread(id)) is none)
+      expect trail.choices().map(choice => Int(choice)) == turns + targets.map(id => 3 + id)
+      expect trail.request_count == asked.size and trail.is_at_rest() == turns.is_empty()
+    })
+  }
+}
