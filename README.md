@@ -1,6 +1,6 @@
 # orderly
 
-A Stet package that runs scripted threads and cancels them at safe points. A canceled thread runs its cleanups in reverse order, and passes on any wakeup that it can no longer use. Write a library's locking as a script, and a rehearsal tells you whether canceling it could strand a lock or swallow a message. The threads are simulated, so every run repeats exactly.
+A Stet package that runs scripted threads and cancels them at safe points. A canceled thread runs its cleanups in reverse order, and passes on any wakeup that it can no longer use. Write a library's locking as a script, and a rehearsal or a survey tells you whether canceling it could strand a lock or swallow a message. The threads are simulated, so every run repeats exactly.
 
 ## Start here
 
@@ -77,11 +77,60 @@ A cleanup, or a local's destructor, is a `lock`, `unlock`, `signal`, `broadcast`
 | `machine.run_and_audit()` | Does the same, and lists held locks and units, protected sections that were left open, stuck threads, missed wakeups and refused steps |
 | `status`, `outcome`, `owner`, `available`, `held`, `local` | Read a machine between turns |
 | `Rehearsal(script, thread, schedule)` | Tries a request before every turn, and audits each run. Read its `baseline`, `trials` and `untried_steps`, or ask `is_clean()` |
-| `Narrator(script)` | Puts an `event`, a `finding` or a `rehearsal` into words |
+| `Survey(script, targets, limit)` | Covers every schedule, with a request or none to each target. Read its `examples`, `untried` and `is_finished`, or ask `is_clean()` |
+| `Narrator(script)` | Puts an `event`, a `finding`, a `rehearsal`, a `move` or a `survey` into words |
 
-A rehearsal follows one schedule, so try many seeds, as the demo does. The narrator gives a moment more than one line if its result changes as the other threads move. To replay a trial, call `next()` on a new machine `trial.turn` times, and then `cancel`.
+A rehearsal follows one schedule, so try many seeds, as the demo does, or use a survey. The narrator gives a moment more than one line if its result changes as the other threads move. To replay a trial, call `next()` on a new machine `trial.turn` times, and then `cancel`.
 
 A step counts as tried once there's a trial after it, and trials inside its wait aren't enough. So if the script itself cancels the target in a step, or the target is stuck in one, that step and all later ones are in `untried_steps`, numbered from 1. The rehearsal then isn't clean, and the narrator ends with a line such as `Not tried: steps 2 to 5 of worker`.
+
+## Surveying
+
+A survey covers every way that a script can run, and gives each finding once, with a run that leaves it. Choose it when the script is small enough to finish, since a rehearsal misses what takes a rare schedule or requests to two threads. Choose a rehearsal for a larger script, or to see what a request at each step would leave.
+
+```stet
+import threads/orderly { Narrator, Script, Survey }
+
+fn main() {
+  var script = Script()
+  door = script.add_lock("door")
+  ready = script.add_condition("ready", door)
+  worker = script.add_thread("worker", [:lock(door), :wait(ready), :unlock(door)])
+
+  Console.print(Narrator(script).survey(Survey(script, [worker])))
+}
+```
+```text
+With no request: worker is stuck waiting on ready
+  worker: lock(door)
+  worker: wait(ready), sleeps
+With 1 request: worker still holds door
+  worker: lock(door)
+  worker: wait(ready), sleeps
+  Cancel worker in step 2, wait(ready), waiting on ready
+  worker: resume, is canceled
+  worker: finish as canceled
+Not tried: steps 2 to 3 of worker
+```
+
+A run is a series of moves, each a turn of any ready thread or a request to a target. Each target gets one request or none, at any moment until it starts to unwind. The script's own `cancel` steps don't count as requests. An example has as few requests as any run that leaves its finding, so the first finding here isn't cancellation's fault, and the second is. A step is untried if no run has a request after it. A survey that finished with no finding and no untried step is clean, and its text is `Every schedule: clean`.
+
+An example has a `finding`, a `request_count` and its `moves`, each a `:turn(event)` or a `:request(request)`. To replay it, call `move.replay(edit machine)` for each, on a new machine. That returns false if the move went differently.
+
+A survey tries at most 5,000,000 moves, unless you pass another `limit`. One that needs more stops with `is_finished` false, and isn't clean. It lists what it has found, perhaps with needless requests, and no untried steps. It goes depth first, so it reaches the ends of runs, but on a large script those differ only in their last moves.
+
+The default limit is enough for about five threads. These were measured on one core, with readers of six steps, and a sender that has four steps for each reader:
+
+| Readers | Targets | Moves | Time | Memory |
+|-|-|-|-|-|
+| 3 | 3 | 112,049 | 0.1 s | 13 MB |
+| 4 | 1 | 163,930 | 0.2 s | 13 MB |
+| 4 | 4 | 2,789,110 | 3 s | 80 MB |
+| 5 | 2 | 4,482,000 | 6 s | 160 MB |
+| 6 | 0 | Stops at the limit | 7 s | 230 MB |
+| 30 | 30 | Stops at the limit | 15 s | 210 MB |
+
+Of 300 random scripts the size of the first two, none took a million moves. A move takes time in proportion to the script's threads, locks and pools, and about 50 µs with 1,000 readers, so give a script that large a lower limit.
 
 ## Speed
 
@@ -116,10 +165,16 @@ These are proved for any script, of every request and every turn, whether `step`
 - A rehearsal never gives up early, however long the run. A step is untried only if the baseline's run ends with the target canceled or stuck in that step or an earlier one.
 - A rehearsal is clean exactly when no step is untried, and neither its baseline nor any trial has a finding. So a clean one has a trial before the target's first step, and after every one of its steps.
 
+**Surveys**
+- A survey is clean exactly when it's finished, with no finding and no untried step. It's finished exactly when its search has no move left on its list to try.
+- Its `moves_tried` is never over the limit. An unfinished survey has reached the limit, lists no untried steps, and is never clean.
+- Every example replays on a new machine, after which no thread can move and the audit has its finding. This is checked on every call, by a replay, and what's proved is that no example skips the check. The replay itself is only tested.
+
 The proofs are about calls that return. That a call with valid handles doesn't panic is only tested, and so is the rest:
 - Thread-local values and the order of their destructors, what `acquire` and the waits do when they aren't canceled, the outcome that a sleeping joiner learns, the order of the threads that one broadcast wakes, the order of an audit's list, and that it gives each finding only once. These, and the methods that read a machine, are compared with a plain model on thousands of random scripts.
 - That a rehearsal's baseline is the run with no request, that it tries every turn within a step, that each trial has the right findings, and that its untried steps are in order. Rehearsals are compared with canceling a new run at every turn.
+- That a finished survey lists every finding, once and in order, that its examples have the fewest requests and the right `request_count`, that its untried steps are right, and that `moves_tried` counts its moves. Surveys are compared with a plain search of the model on 1,300 random scripts. A survey skips a run that comes to a place where it has been, or that only puts off a step that no other thread can see, and both reasons are tested along random runs of 4,000 scripts. [test/survey_size.stet](test/survey_size.stet) fails if either of the table's first two rows takes 10 seconds.
 - Building a script, the order in which the schedules run threads, and the narrator's words.
 - Constant time. [test/constant_time.stet](test/constant_time.stet), which `stet test --scripts` runs, fails if a request takes 20 times as long in a machine with 200 times the threads.
 
-A handle that's out of range is caught at run time, by a panic in the script, machine or rehearsal that's given it. One from another script that happens to be in range isn't caught.
+A handle that's out of range is caught at run time, by a panic in the script, machine, rehearsal or survey that's given it. One from another script that happens to be in range isn't caught.
