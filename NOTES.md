@@ -33,9 +33,9 @@ None.
 - An audit lists held locks, held units, open sections, sleepers and refusals, in that order. Open sections get one finding for each thread, with their number, in the order that the threads were added.
 - A thread that's stuck in its last step hasn't run out of steps, even if that step is a `pop_cleanup`. One that's stuck in a cleanup or a destructor after its last step has.
 - A rehearsal leaves out a trial that differs from the one before only in its turn.
-- A survey's example has as few requests as any run that leaves its finding, unless the survey is unfinished. The same call always gives the same answer.
+- The same survey always gives the same examples. A target that's listed twice counts once.
 - A survey lists its findings by their requests, then by kind in an audit's order, and then by thread. Stuck threads and missed wakeups are one kind, as they are in an audit.
 - A target that the script has asked to stop can still get the survey's one request, until it starts to unwind.
 - A step is tried even if its target only gets that far after a request to another target.
 - A survey that needs exactly as many moves as its limit finishes. Retracing moves that it has already tried doesn't count toward the limit.
-- An unfinished survey lists a finding only if it reached the end of a run that leaves it. It lists no untried steps.
+- An unfinished survey lists a finding only if it reached the end of a run that leaves it.
