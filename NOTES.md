@@ -1,7 +1,7 @@
 # Notes
 
 ## Open questions
-None.
+- Should a rehearsal be clean if its own target ends idle? For now it isn't, since the target's remaining steps are untried and rule 10 forbids it. The same goes for a survey whose target gets work in no run.
 
 ## Rules that must always hold
 1. Every cleanup that I registered runs exactly once, newest first, before my thread finishes.
@@ -18,6 +18,8 @@ None.
 12. A finished survey lists every finding that any run can leave.
 13. If I replay a survey's example, no thread can then move, and the audit has its finding.
 14. A survey that stopped at its limit is never clean.
+15. Marking a pool as an inbox never changes how my threads run.
+16. A thread that's left asleep beside a unit that it's waiting for is always reported.
 
 ## Other rules
 - All threads start together, in the order that they were added. Scripts have no loops, branches or timers, so every run ends.
@@ -29,7 +31,7 @@ None.
 - A request has no effect on a thread that's already unwinding.
 - Any number of threads may join one thread, any number of times.
 - Thread-local values are destroyed newest first. Overwriting a value doesn't make it newer.
-- An audit lists every thread that's asleep at the end, even an idle one.
+- An audit lists every thread that's asleep at the end, unless it's idle: nobody has asked it to stop, and it sleeps for an empty inbox, in `acquire` or on the condition of a `wait_for`. An idle thread's locks, units and refusals are still listed.
 - An audit lists held locks, held units, open sections, sleepers and refusals, in that order. Open sections get one finding for each thread, with their number, in the order that the threads were added.
 - A thread that's stuck in its last step hasn't run out of steps, even if that step is a `pop_cleanup`. One that's stuck in a cleanup or a destructor after its last step has.
 - A rehearsal leaves out a trial that differs from the one before only in its turn.
