@@ -93,7 +93,7 @@ internal fn Step.is_private(self) -> Bool {
 internal data ThreadEntry { name: Text, steps: List<Step> = [] }
 internal data LockEntry { name: Text }
 internal data ConditionEntry { name: Text, lock: Lock }
-internal data PoolEntry { name: Text, units: u32 }
+internal type PoolEntry { internal name: Text, internal units: u32, is_inbox: Bool }
 internal data LocalEntry { name: Text, destructor: Cleanup? }
 
 pub type Script {
@@ -133,9 +133,20 @@ pub fn Script.add_condition(edit self, name: Str, lock: Lock) -> Condition {
 }
 
 // Adds a pool of interchangeable units, such as buffers, connections or messages.
-pub fn Script.add_pool(edit self, name: Str, units: u32 = 0) -> Pool {
-  @pools.push(PoolEntry { name, units })
+//
+// An inbox is a pool where threads wait for work, and which may stay empty for good. An audit
+// doesn't call a thread stuck for sleeping on an empty inbox, unless it has been asked to stop.
+pub fn Script.add_pool(edit self, name: Str, units: u32 = 0, is_inbox: Bool = false) -> Pool {
+  claim every pool: Pool {
+    @is_inbox(pool) == if pool == result { is_inbox } else { (old self).is_inbox(pool) }
+  }
+
+  @pools.push(PoolEntry { name, units, is_inbox })
   Pool(@pools.size - 1)
+}
+
+internal fn Script.is_inbox(self, pool: Pool) -> Bool {
+  @pools.get(Int(pool)) is some(entry) and entry.is_inbox
 }
 
 // Adds a thread-local value. After its cleanups, each thread that still has one runs the

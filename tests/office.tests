@@ -1,6 +1,6 @@
 // The scripts that surveys are tested on.
 
-import orderly { Condition, Lock, Machine, Pool, Script, Step, Survey, Thread }
+import orderly { Condition, Lock, Machine, Narrator, Pool, Script, Step, Survey, Thread }
 
 pub const door = Lock(0)
 pub const gate = Lock(1)
@@ -36,13 +36,13 @@ pub fn post_office(reader_count: Size) -> Script {
 
 pub fn first_threads(count: Size) -> List<Thread> { List.filled_by(count, index => Thread(index)) }
 
-pub fn office(threads: [(Str, [Step])]) -> Script {
+pub fn office(threads: [(Str, [Step])], buffer_count: u32 = 1, has_inbox: Bool = false) -> Script {
   var script = Script()
   _ = script.add_lock("door")
   _ = script.add_lock("gate")
   _ = script.add_condition("ready", door)
-  _ = script.add_pool("buffers", 1)
-  _ = script.add_pool("letters")
+  _ = script.add_pool("buffers", buffer_count)
+  _ = script.add_pool("letters", is_inbox: has_inbox)
   handles = threads.map(((name, _)) => script.add_thread(name))
   for index, (_, steps) in threads { script.add_steps(handles[index], steps) }
   script
@@ -68,4 +68,16 @@ pub fn checked_survey(script: Script, targets: [Thread], limit: Size = 5_000_000
   }
 
   survey
+}
+
+pub fn told(script: Script, targets: [Thread], limit: Size = 5_000_000) -> Text {
+  Narrator(script).survey(checked_survey(script, targets, limit))
+}
+
+// The lines of a survey's text, without its examples.
+pub fn headings(script: Script, targets: [Thread], limit: Size = 5_000_000) -> List<Text> {
+  told(script, targets, limit)
+    .lines()
+    .filter(line => not line.starts_with("  "))
+    .map(line => copy line)
 }

@@ -1,22 +1,10 @@
 import orderly { Lock, Narrator, Script, Step, Thread }
 import ./office {
-  boss, buffers, checked_survey, door, first_threads, gate, letters, office, post_office, reader,
-  ready, sendings, worker,
+  boss, buffers, checked_survey, door, first_threads, gate, headings, letters, office, post_office,
+  reader, ready, sendings, told, worker,
 }
 
 const other = Thread(1)
-
-fn told(script: Script, targets: [Thread], limit: Size = 5_000_000) -> Text {
-  Narrator(script).survey(checked_survey(script, targets, limit))
-}
-
-// The lines of a survey's text, without its examples.
-fn headings(script: Script, targets: [Thread], limit: Size = 5_000_000) -> List<Text> {
-  told(script, targets, limit)
-    .lines()
-    .filter(line => not line.starts_with("  "))
-    .map(line => copy line)
-}
 
 test "each finding is told with its example, and then the untried steps" {
   script = office([("worker", [:lock(door), :wait(ready), :unlock(door)])])

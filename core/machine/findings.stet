@@ -7,15 +7,15 @@ pub type Finding =
   | units_held(Thread, Pool, Size)
   // The thread ran out of steps with this many protected sections open.
   | sections_open(Thread, Size)
-  // The thread is asleep, with this status.
+  // The thread is asleep, with this status, and isn't idle.
   | stuck(Thread, Status)
   // The thread sleeps in `wait_for` although the pool has a unit, because nobody signaled it.
   | missed_wakeup(Thread, Condition, Pool)
   | refused(Thread, Action, Misuse)
 
 // Runs until all threads are finished or asleep, and lists what's wrong by then: the locks and the
-// units that are held, the protected sections that were left open, the threads that sleep, and
-// every action that was refused.
+// units that are held, the protected sections that were left open, the sleepers that aren't idle,
+// and every action that was refused.
 pub fn Machine.run_and_audit(edit self) -> List<Finding> {
   claim terminates
   claim @is_at_rest() and (old @history).is_prefix_of(@history)
@@ -95,7 +95,7 @@ fn Machine.sleepers(self) -> List<Finding> {
         and @awaited_pool(thread) is some(pool)
         and @available(pool) > 0 {
       findings.push(:missed_wakeup(thread, condition, pool))
-    } else if status is not :finished {
+    } else if status is not :finished and not @is_idle(thread) {
       findings.push(:stuck(thread, status))
     }
   }
@@ -103,9 +103,20 @@ fn Machine.sleepers(self) -> List<Finding> {
   findings
 }
 
+// Whether a thread sleeps for an empty inbox, and nobody has asked it to stop.
+fn Machine.is_idle(self, thread: Thread) -> Bool {
+  pool = match @status(thread) {
+    :acquiring(wanted) => wanted
+    :waiting(_) => @awaited_pool(thread) else return false
+    else => return false
+  }
+
+  @script.is_inbox(pool) and @available(pool) == 0 and not @lifecycles[thread].is_requested
+}
+
 spec fn Machine.has_left_nothing(self) -> Bool {
-  (every thread: Thread { @status_of(thread) is :finished })
-    and (every thread: Thread { @has_closed_sections(thread) })
+  (every thread: Thread { @status_of(thread) is :finished or @waits_for_work(thread) })
+    and (every thread: Thread { @has_closed_sections(thread) or @waits_for_work(thread) })
     and (every lock: Lock { @owner_of(lock) is none })
     and every pool: Pool { @available_of(pool) == @units_of(pool) }
 }
@@ -121,12 +132,25 @@ spec fn Machine.shows(self, finding: Finding) -> Bool {
     :units_held(thread, pool, count) => count > 0 and count == @held_of(thread, pool)
     :sections_open(thread, count) =>
       count > 0 and count == @lifecycle_of(thread).open_sections and @is_past_last_step(thread)
-    :stuck(thread, status) =>
-      status is not :finished and status == @status_of(thread) and @unnoticed_pool(thread) is none
+    :stuck(thread, status) => status is not :finished
+      and status == @status_of(thread)
+      and @unnoticed_pool(thread) is none
+      and not @waits_for_work(thread)
     :missed_wakeup(thread, condition, pool) =>
       @status_of(thread) == :waiting(condition) and @unnoticed_pool(thread) == pool
     :refused(_, _, _) => false
   }
+}
+
+// What it means for a thread to be idle.
+spec fn Machine.waits_for_work(self, thread: Thread) -> Bool {
+  not @lifecycle_of(thread).is_requested
+    and ((@status_of(thread) is :acquiring(wanted) and @is_empty_inbox(wanted))
+      or (@watched_pool(thread) is some(watched) and @is_empty_inbox(watched)))
+}
+
+spec fn Machine.is_empty_inbox(self, pool: Pool) -> Bool {
+  @script.is_inbox(pool) and @available_of(pool) == 0
 }
 
 // The pool that a thread sleeps for in `wait_for`, if that has a unit.

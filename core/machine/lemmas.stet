@@ -70,7 +70,9 @@ proof fn nothing_to_find(machine: Machine) {
       if machine.owner_of(lock) is some(owner) { prove machine.shows(:lock_held(owner, lock)) }
     }
 
-    prove every thread: Thread { machine.status_of(thread) is :finished } by {
+    prove every thread: Thread {
+      machine.status_of(thread) is :finished or machine.waits_for_work(thread)
+    } by {
       prove not machine.shows(:stuck(thread, machine.status_of(thread)))
       if machine.status_of(thread) is :waiting(condition)
           and machine.unnoticed_pool(thread) is some(pool) {
@@ -78,7 +80,9 @@ proof fn nothing_to_find(machine: Machine) {
       }
     }
 
-    prove every thread: Thread { machine.has_closed_sections(thread) } by {
+    prove every thread: Thread {
+      machine.has_closed_sections(thread) or machine.waits_for_work(thread)
+    } by {
       prove not machine.shows(:sections_open(thread, machine.lifecycle_of(thread).open_sections))
     }
 
