@@ -1,7 +1,7 @@
 import orderly { Finding, Local, Lock, Machine, Pool, Thread }
 import random
 import ./model { Model }
-import ./samples { sample, thread_count }
+import ./samples { markings, sample, thread_count }
 
 // Gives the same random turns and requests to a machine and to the model.
 fn compare_one_run(seed: Int) {
@@ -44,9 +44,10 @@ test "the machine agrees with the model on 2,000 scripts" {
 test "the machine agrees with the model on any script" (seed: Int) { compare_one_run(seed) }
 
 test "a run ends only when nobody can move, and its audit lists what the model has left" {
+  inboxes = each(markings + [List<Pool>()])
   for seed in 0..1000 {
     var rng = random.new(seed)
-    (script, start) = sample(edit rng)
+    (script, start) = sample(edit rng, inboxes: inboxes)
     var machine = Machine(script, :seeded(seed)), model = start, refusals = List<Finding>()
     for event in machine.run_with_trace() {
       expect model.step(Int(event.thread)) == event
@@ -93,7 +94,7 @@ pub fn open_sections(model: Model) -> List<Finding> {
 pub fn sleepers(model: Model) -> List<Finding> {
   var findings = List<Finding>()
   for id, thread in model.threads {
-    if thread.is_finished { continue }
+    if thread.is_finished or is_idle(model, id) { continue }
     status = model.status(id)
     if status is :waiting(_)
         and thread.inside is some(:wait_for(condition, pool))
@@ -105,4 +106,13 @@ pub fn sleepers(model: Model) -> List<Finding> {
   }
 
   findings
+}
+
+fn is_idle(model: Model, id: Int) -> Bool {
+  thread = model.threads[id]
+  model.status(id) is :acquiring(_) | :waiting(_)
+    and thread.inside is some(:acquire(pool) | :wait_for(_, pool))
+    and model.inboxes.has(pool)
+    and model.units[Int(pool)] == 0
+    and not thread.is_asked
 }

@@ -32,6 +32,7 @@ pub data Model {
   threads: List<ModelThread>,
   condition_locks: List<Lock>,
   units: List<Int>,
+  inboxes: List<Pool>,
   destructors: List<Cleanup?>,
   clock: Int = 0,
 }

@@ -1,7 +1,7 @@
-import orderly { Machine, Rehearsal, Schedule, Script, Step, Thread, Trial }
+import orderly { Machine, Pool, Rehearsal, Schedule, Script, Step, Thread, Trial }
 import random
 import ./careful { borrower_count, careful_script }
-import ./samples { sample, thread_count }
+import ./samples { markings, sample, thread_count }
 
 test "a rehearsal finds the steps at which a buffer would leak" {
   var script = Script()
@@ -103,9 +103,11 @@ fn plain_trials(script: Script, target: Thread, schedule: Schedule) -> List<Tria
 }
 
 test "a rehearsal agrees with canceling a new run at every turn" {
+  set_time_limit(120s)
+  inboxes = each(markings + [List<Pool>()])
   for seed in 0..500 {
     var rng = random.new(seed)
-    (script, model) = sample(edit rng)
+    (script, model) = sample(edit rng, inboxes: inboxes)
     schedule = if seed % 2 == 0 { Schedule.round_robin } else { Schedule.seeded(seed) }
     target = Thread(seed % thread_count)
     var undisturbed = Machine(script, schedule)

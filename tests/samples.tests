@@ -6,14 +6,19 @@ import ./model { Model, ModelThread, as_step }
 
 pub const thread_count = 5
 
+// Each way to mark some of a sample's pools as inboxes.
+pub const markings: List<List<Pool>> = [[Pool(0)], [Pool(1)], [Pool(0), Pool(1)]]
+
 // Returns the same script in two forms. It has two each of locks, conditions, pools and locals,
 // and `count` threads with fewer than `phrase_limit` phrases each.
 pub fn sample(
   edit rng: Rng,
   count: Size = thread_count,
   phrase_limit: Size = 8,
+  inboxes: [Pool] = [],
 ) -> (Script, Model) {
-  with_threads(List.filled_by(count, _ => random_steps(edit rng, count, phrase_limit)), edit rng)
+  threads = List.filled_by(count, _ => random_steps(edit rng, count, phrase_limit))
+  with_threads(threads, edit rng, inboxes)
 }
 
 // The same, but with loose steps and many cancellation points, so that a thread can end in many
@@ -29,12 +34,13 @@ fn loose_step(edit rng: Rng, count: Size) -> Step {
   phrase[rng.below(phrase.size)]
 }
 
-fn with_threads(step_lists: [List<Step>], edit rng: Rng) -> (Script, Model) {
+fn with_threads(step_lists: [List<Step>], edit rng: Rng, inboxes: [Pool] = []) -> (Script, Model) {
   count = step_lists.size
   model = Model {
     threads: step_lists.map(steps => ModelThread { steps }),
     condition_locks: [Lock(0), Lock(rng.below(2))],
     units: [0, rng.below(3)],
+    inboxes,
     destructors: [random_cleanup(edit rng, count), none],
   }
 
@@ -42,7 +48,10 @@ fn with_threads(step_lists: [List<Step>], edit rng: Rng) -> (Script, Model) {
   threads = model.threads.map(_ => script.add_thread("thread"))
   for _ in 0..2 { _ = script.add_lock("lock") }
   for lock in model.condition_locks { _ = script.add_condition("condition", lock) }
-  for units in model.units { _ = script.add_pool("pool", u32(units)) }
+  for index, units in model.units {
+    _ = script.add_pool("pool", u32(units), is_inbox: inboxes.has(Pool(index)))
+  }
+
   for destructor in model.destructors { _ = script.add_local("local", destructor) }
   for id, thread in threads { script.add_steps(thread, model.threads[id].steps) }
   (script, model)

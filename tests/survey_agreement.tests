@@ -1,15 +1,15 @@
-import orderly { Finding, Script, Survey, Thread }
+import orderly { Finding, Pool, Script, Survey, Thread }
 import random
 import ./model { Model }
 import ./office { checked_survey }
 import ./plain_survey { plain_survey }
-import ./samples { jumpy_sample, sample }
+import ./samples { jumpy_sample, markings, sample }
 
 // Two threads with long scripts, or three or four with shorter ones. About half are targets.
-fn small_sample(seed: Int) -> (Script, Model, List<Thread>) {
+fn small_sample(seed: Int, inboxes: [Pool] = []) -> (Script, Model, List<Thread>) {
   var rng = random.new(seed)
   count = 2 + rng.below(3)
-  (script, model) = sample(edit rng, count, [7, 4, 3][count - 2])
+  (script, model) = sample(edit rng, count, [7, 4, 3][count - 2], inboxes)
   targets = List.filled_by(count, id => Thread(id)).filter(_ => rng.chance(0.5))
   (script, model, targets)
 }
@@ -47,6 +47,14 @@ test "a survey agrees with the plain one on 300 scripts with many cancellation p
     var rng = random.new(seed)
     (script, model) = jumpy_sample(edit rng, 3, 4)
     compare_surveys(script, model, [Thread(0), Thread(1)])
+  }
+}
+
+test "a survey agrees with the plain one on 600 scripts with inboxes" {
+  set_time_limit(120s)
+  for seed in 0..600 {
+    (script, model, targets) = small_sample(seed, markings[seed % markings.size])
+    compare_surveys(script, model, targets)
   }
 }
 
