@@ -26,7 +26,19 @@ pub fn Machine.run_and_audit(edit self) -> List<Finding> {
     result.has(finding) == (@shows(finding) or @refusals.has(finding))
   }
 
-  // So a clean audit can be trusted.
+  // Whichever pools are inboxes, nobody is left asleep beside a unit that it's waiting for without
+  // being reported. Nor is anybody who has been asked to stop.
+  claim every thread: Thread {
+    if @sleeps_beside_unit(thread) { @is_reported_asleep(thread, result) }
+  }
+
+  claim every thread: Thread {
+    if @lifecycle_of(thread).is_requested and @status_of(thread) is not :finished {
+      @is_reported_asleep(thread, result)
+    }
+  }
+
+  // A clean audit can be trusted.
   claim if result.is_empty() { @has_left_nothing() } by { nothing_to_find(self) }
 
   @run()
@@ -112,6 +124,24 @@ fn Machine.is_idle(self, thread: Thread) -> Bool {
   }
 
   @script.is_inbox(pool) and @available(pool) == 0 and not @lifecycles[thread].is_requested
+}
+
+// The thread is asleep in an `acquire`, or at any stage of a `wait_for`, and that pool has a unit.
+spec fn Machine.sleeps_beside_unit(self, thread: Thread) -> Bool {
+  status = @status_of(thread)
+  if status is :acquiring(wanted) { return @available_of(wanted) > 0 }
+  status is :waiting(_) | :relocking(_, _)
+    and @script.threads.get(Int(thread)) is some(entry)
+    and entry.steps.get(@lifecycle_of(thread).steps_begun - 1) is some(:wait_for(_, pool))
+    and @available_of(pool) > 0
+}
+
+spec fn Machine.is_reported_asleep(self, thread: Thread, findings: [Finding]) -> Bool {
+  status = @status_of(thread)
+  findings.has(:stuck(thread, status))
+    or (status is :waiting(condition)
+      and @watched_pool(thread) is some(pool)
+      and findings.has(:missed_wakeup(thread, condition, pool)))
 }
 
 spec fn Machine.has_left_nothing(self) -> Bool {
