@@ -62,6 +62,7 @@ pub type Machine {
 pub fn Machine.new(take script: Script, schedule: Schedule = :round_robin) -> Machine {
   claim result.history == [] and result.matches_history()
   claim identical(result.script, Frozen.of(script))
+  claim Script.is_inbox never called
 
   // Every thread is ready for its first step, and no lock is held.
   claim every thread: Thread {
@@ -105,6 +106,7 @@ pub fn Machine.next(edit self) -> ignorable Event? {
   claim (result is none) == (old self).is_at_rest()
   claim result is none or @is_nearer_the_end(old self)
   claim if result is some(event) { @took_turn(old self, event) } else { identical(self, old self) }
+  claim Script.is_inbox never called
 
   // Without a seed, the turn goes to the thread that has been ready longest.
   claim if old @rng is none and result is some(event) {
@@ -170,6 +172,7 @@ pub fn Machine.step(edit self, thread: Thread) -> ignorable Event? {
   claim (result is not none) == is_ready(was)
   claim if result is none { identical(self, old self) }
   claim if result is some(event) { event.thread == thread and @took_turn(old self, event) }
+  claim Script.is_inbox never called
 
   // A thread that's canceled in a condition wait does nothing until it has the lock, and then
   // leaves the wait before any cleanup.

@@ -145,6 +145,8 @@ pub fn Script.add_pool(edit self, name: Str, units: u32 = 0, is_inbox: Bool = fa
   Pool(@pools.size - 1)
 }
 
+// This is the only way to read the mark. Starting a machine, a turn and a request each claim never
+// to call it, so the mark can't change how threads run.
 internal fn Script.is_inbox(self, pool: Pool) -> Bool {
   @pools.get(Int(pool)) is some(entry) and entry.is_inbox
 }

@@ -1,7 +1,9 @@
-import orderly { Machine, Narrator, Rehearsal, Script, Step, Thread }
+import orderly { Machine, Narrator, Rehearsal, Schedule, Script, Step, Thread }
+import random
 import ./office {
   buffers, door, first_threads, gate, headings, letters, office, reader, ready, sendings, told,
 }
+import ./samples { markings, sample, thread_count }
 
 const ann = Thread(0)
 const taker: List<Step> = [:acquire(letters), :consume(letters)]
@@ -109,4 +111,20 @@ test "a target that never gets work has no finding, but its steps are untried" {
   expect rehearsal.baseline == [] and rehearsal.trials.all(trial => trial.findings == [])
   expect rehearsal.untried_steps == [1, 2] and not rehearsal.is_clean()
   expect told(script, [ann]) == "Not tried: steps 1 to 2 of ann"
+}
+
+test "marking pools changes no turn, request or status" {
+  inboxes = each(markings)
+  for seed in 0..500 {
+    var rng = random.new(seed), same_rng = random.new(seed)
+    schedule = if seed % 2 == 0 { Schedule.round_robin } else { Schedule.seeded(seed) }
+    var unmarked = Machine(sample(edit rng).0, schedule)
+    var marked = Machine(sample(edit same_rng, inboxes: inboxes).0, schedule)
+    for _ in 0..150 {
+      thread = Thread(rng.below(thread_count))
+      if rng.chance(0.03) { expect marked.cancel(thread) == unmarked.cancel(thread) }
+      expect marked.next() == unmarked.next()
+      expect marked.status(thread) == unmarked.status(thread)
+    }
+  }
 }

@@ -11,6 +11,7 @@ pub fn Machine.cancel(edit self, thread: Thread) -> ignorable Delivery {
   spec is_due = (old self).is_cancelable(thread)
 
   claim never allocates
+  claim Script.is_inbox never called
   claim every other: Thread { @spares(old self, other) }
   claim @keeps_order(old self)
   claim @has_same_units(old self)
