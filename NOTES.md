@@ -31,7 +31,7 @@
 - A request has no effect on a thread that's already unwinding.
 - Any number of threads may join one thread, any number of times.
 - Thread-local values are destroyed newest first. Overwriting a value doesn't make it newer.
-- An audit lists every thread that's asleep at the end, unless it's idle: nobody has asked it to stop, and it sleeps for an empty inbox, in `acquire` or on the condition of a `wait_for`. An idle thread's locks, units and refusals are still listed.
+- A thread can be idle inside a protected section, and that section isn't listed as left open.
 - An audit lists held locks, held units, open sections, sleepers and refusals, in that order. Open sections get one finding for each thread, with their number, in the order that the threads were added.
 - A thread that's stuck in its last step hasn't run out of steps, even if that step is a `pop_cleanup`. One that's stuck in a cleanup or a destructor after its last step has.
 - A rehearsal leaves out a trial that differs from the one before only in its turn.

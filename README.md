@@ -44,7 +44,7 @@ The lock is safe, but the buffer leaks. Put `:push_cleanup(:release(buffers))` a
 
 ## Scripts
 
-`add_thread`, `add_lock`, `add_condition`, `add_pool` and `add_local` each return a handle, which is only for that script. `add_steps` appends to a thread, so that two threads can name each other. A pool counts interchangeable units, such as buffers or messages.
+`add_thread`, `add_lock`, `add_condition`, `add_pool` and `add_local` each return a handle, which is only for that script. `add_steps` appends to a thread, so that two threads can name each other. A pool counts interchangeable units, such as buffers or messages. If threads wait at one for work, mark it as an [inbox](#waiting-for-work).
 
 | Step | What it does | Cancellation point |
 |-|-|-|
@@ -74,7 +74,7 @@ A cleanup, or a local's destructor, is a `lock`, `unlock`, `signal`, `broadcast`
 | `machine.next()`, `machine.step(thread)` | Takes one turn, of the schedule's thread or of yours, and returns its event |
 | `machine.cancel(thread)` | Makes a request, and says what became of it |
 | `machine.run()`, `machine.run_with_trace()` | Takes turns until all threads are finished or asleep |
-| `machine.run_and_audit()` | Does the same, and lists held locks and units, protected sections that were left open, stuck threads, missed wakeups and refused steps |
+| `machine.run_and_audit()` | Does the same, and lists held locks and units, protected sections that were left open, stuck threads, missed wakeups and refused steps. An [idle](#waiting-for-work) thread isn't stuck |
 | `status`, `outcome`, `owner`, `available`, `held`, `local` | Read a machine between turns |
 | `Rehearsal(script, thread, schedule)` | Tries a request before every turn, and audits each run. Read its `baseline`, `trials` and `untried_steps`, or ask `is_clean()` |
 | `Survey(script, targets, limit)` | Covers every schedule, with a request or none to each target. Read its `examples`, `untried` and `is_finished`, or ask `is_clean()` |
@@ -82,7 +82,7 @@ A cleanup, or a local's destructor, is a `lock`, `unlock`, `signal`, `broadcast`
 
 A rehearsal follows one schedule, so try many seeds, as the demo does, or use a survey. The narrator gives a moment more than one line if its result changes as the other threads move. To replay a trial, call `next()` on a new machine `trial.turn` times, and then `cancel`.
 
-A step counts as tried once there's a trial after it, and trials inside its wait aren't enough. So if the script itself cancels the target in a step, or the target is stuck in one, that step and all later ones are in `untried_steps`, numbered from 1. The rehearsal then isn't clean, and the narrator ends with a line such as `Not tried: steps 2 to 5 of worker`.
+A step counts as tried once there's a trial after it, and trials inside its wait aren't enough. So if the script itself cancels the target in a step, or the target is stuck or idle in one, that step and all later ones are in `untried_steps`, numbered from 1. The rehearsal then isn't clean, and the narrator ends with a line such as `Not tried: steps 2 to 5 of worker`.
 
 ## Surveying
 
@@ -132,6 +132,35 @@ The default limit is enough for about five threads. These were measured on one c
 
 Of 300 random scripts the size of the first two, none took a million moves. A move takes time in proportion to the script's threads, locks and pools, and about 50 µs with 1,000 readers, so give a script that large a lower limit.
 
+## Waiting for work
+
+Mark a pool as an inbox if threads wait there for work, and it may stay empty for good, as when there are more workers than jobs, or a sender can be canceled. Leave a pool unmarked if a unit should always come, as with buffers or a reply, so that a thread that never gets one is reported.
+
+```stet
+import threads/orderly { Narrator, Script, Survey }
+
+fn main() {
+  var script = Script()
+  jobs = script.add_pool("jobs", is_inbox: true)
+  workers = List.filled_by(3, _ => script.add_thread("worker", [:acquire(jobs), :consume(jobs)]))
+  _ = script.add_thread("boss", [:produce(jobs), :produce(jobs)])
+
+  Console.print(Narrator(script).survey(Survey(script, workers)))
+}
+```
+```text
+Every schedule: clean
+```
+
+Without the mark, the worker that gets no job is reported as stuck. With it, that worker is idle, and audits, rehearsals and surveys leave it out. A thread is idle if, at the end of a run:
+- it's asleep in an `acquire` of an inbox, or on the condition of a `wait_for` whose pool is an inbox,
+- that inbox is empty, and
+- neither the caller nor the script has asked it to stop.
+
+Every other sleeper is reported, even one that's joining an idle thread. So are an idle thread's held locks, held units and refusals. A target's steps still have to be tried, so a rehearsal isn't clean if its own target ends idle. Rehearse a worker that gets a job, or use a survey, which only needs each target to get one in some run.
+
+In all else an inbox is like any other pool. It may start with units, as in `add_pool("jobs", 2, is_inbox: true)`.
+
 ## Speed
 
 A request unlinks its sleeper from a doubly linked queue, with no loop. On one core, [bench/main.stet](bench/main.stet) measures about 20 ns a request among a thousand sleepers, and 50 ns among a million, which no longer fit in the cache. A cleanup record is a tag and a 32-bit operand, and pushing or running one takes about 10 ns. A rehearsal may replay the rest of the run for each turn, so its time can grow with the square of the run's length: 100 threads of 100 steps take about a second.
@@ -160,9 +189,11 @@ These are proved for any script, of every request and every turn, whether `step`
 
 **Runs**
 - Every run ends, and only when no thread can move. `run_with_trace` returns each of its events.
-- An audit lists every held lock and unit, stuck thread, missed wakeup and refusal, every thread that ran out of steps with protected sections open, with their number, and nothing else. If it's empty, every thread has finished with no section open, every lock is free, and every unit that wasn't consumed is back in its pool.
+- An audit lists every held lock and unit, stuck thread, missed wakeup and refusal, every thread that ran out of steps with protected sections open, with their number, and nothing else. It never lists an idle thread as stuck. If it's empty, every thread is idle or has finished with no section open, every lock is free, and every unit that wasn't consumed is back in its pool.
+- Whichever pools are inboxes, an audit reports every thread that's left asleep beside a unit that it's waiting for, and every sleeper that has been asked to stop.
+- `add_pool` marks the new pool exactly when it's asked to, and changes no other mark. Starting a machine, a turn and a request never call the one function that reads a mark.
 - A rehearsal's trials begin before the target's first step, and skip none up to the last trial. The steps that it lists as untried are exactly those with no trial after them.
-- A rehearsal never gives up early, however long the run. A step is untried only if the baseline's run ends with the target canceled or stuck in that step or an earlier one.
+- A rehearsal never gives up early, however long the run. A step is untried only if the baseline's run ends with the target canceled, stuck or idle in that step or an earlier one.
 - A rehearsal is clean exactly when no step is untried, and neither its baseline nor any trial has a finding. So a clean one has a trial before the target's first step, and after every one of its steps.
 
 **Surveys**
@@ -173,8 +204,9 @@ These are proved for any script, of every request and every turn, whether `step`
 The proofs are about calls that return. That a call with valid handles doesn't panic is only tested, and so is the rest:
 - Thread-local values and the order of their destructors, what `acquire` and the waits do when they aren't canceled, the outcome that a sleeping joiner learns, the order of the threads that one broadcast wakes, the order of an audit's list, and that it gives each finding only once. These, and the methods that read a machine, are compared with a plain model on thousands of random scripts.
 - That a rehearsal's baseline is the run with no request, that it tries every turn within a step, that each trial has the right findings, and that its untried steps are in order. Rehearsals are compared with canceling a new run at every turn.
-- That a finished survey lists every finding, once and in order, that its examples have the fewest requests and the right `request_count`, that its untried steps are right, and that `moves_tried` counts its moves. Surveys are compared with a plain search of the model on 1,300 random scripts. A survey skips a run that comes to a place where it has been, or that only puts off a step that no other thread can see, and both reasons are tested along random runs of 4,000 scripts. [test/survey_size.stet](test/survey_size.stet) fails if either of the table's first two rows takes 10 seconds.
-- Building a script, the order in which the schedules run threads, and the narrator's words.
+- That a finished survey lists every finding, once and in order, that its examples have the fewest requests and the right `request_count`, that its untried steps are right, and that `moves_tried` counts its moves. Surveys are compared with a plain search of the model on 1,300 random scripts, and on 600 with inboxes. A survey skips a run that comes to a place where it has been, or that only puts off a step that no other thread can see, and both reasons are tested along random runs of 4,000 scripts. [test/survey_size.stet](test/survey_size.stet) fails if either of the table's first two rows takes 10 seconds.
+- That threads run the same whichever pools are marked. Marked and unmarked runs of 500 random scripts are compared turn by turn.
+- The rest of building a script, the order in which the schedules run threads, and the narrator's words.
 - Constant time. [test/constant_time.stet](test/constant_time.stet), which `stet test --scripts` runs, fails if a request takes 20 times as long in a machine with 200 times the threads.
 
 A handle that's out of range is caught at run time, by a panic in the script, machine, rehearsal or survey that's given it. One from another script that happens to be in range isn't caught.

@@ -11,7 +11,8 @@ pub data Rehearsal {
   // In order of their turns. One that would differ from the last only in its turn is left out.
   trials: List<Trial>,
   // The steps that have no trial after them, in order and numbered from 1. If the script itself
-  // cancels the target in a step, or it's stuck in one, they're that step and all later ones.
+  // cancels the target in a step, or it's stuck or idle in one, they're that step and all later
+  // ones.
   untried_steps: List<Size>,
 }
 
@@ -61,7 +62,7 @@ pub fn Rehearsal.new(
   }
 
   // It never gives up early. A step is untried only if the baseline's run, which goes on to its
-  // end, leaves the target canceled or stuck in that step or an earlier one.
+  // end, leaves the target canceled or asleep in that step or an earlier one.
   claim last Machine.run_and_audit(ended) returned baseline
     and baseline == result.baseline
     and every step: Size {
