@@ -167,18 +167,20 @@ A request unlinks its sleeper from a doubly linked queue, with no loop. On one c
 
 ## What's proved, and what's tested
 
-These are proved for any script, of every request and every turn, whether `step` or `next` takes it. `run` and the calls like it are loops of `next`.
+These rules are proved for any script, any order of turns and any requests, apart from what's marked as only tested.
 
 **Cleanups**
 - A registered cleanup starts at most once, and only when it's the newest. A thread finishes only when each has been started or dismissed.
-- A cleanup or a destructor does what the table says, and so does the step of the same name. If it's misused, it's refused, and no lock or unit moves. For a `lock` or a `join` that has to sleep, the proof goes as far as the thread's joining the right queue.
+- A cleanup or a destructor has the effect that the table of steps gives it, and so does the step of the same name. If it's misused, it's refused, and no lock or unit moves. That it has no further effect is only tested, such as that a `signal` wakes just one waiter. So is how a `lock` or a `join` ends after it has slept.
 
 **Requests**
 - A thread is canceled only on request, only at a cancellation point, and never while it has a protected section open.
-- A request cancels an unprotected thread at once if it's inside a cancellation point, unless that would put a unit back in a pool that someone sleeps for in `wait_for`. One that has to wait is kept, and is acted on at the next cancellation point outside a protected section. Until then the thread takes its steps in order.
+- A request cancels an unprotected thread at once if it's inside a cancellation point. The exception is a thread that has been woken for a unit, if the unit would go back to a pool that someone sleeps for in `wait_for`.
+- A request that has to wait is acted on at the next cancellation point outside a protected section. Until then the thread takes its steps in order.
 - A thread that's canceled in a condition wait takes no turn until it has the lock back, and keeps the lock as it leaves the wait.
 - A thread keeps the signal or unit that woke it until it resumes or is canceled, whether by the caller or by another thread.
-- A canceled thread's signal goes to the longest waiter, if there is one. A unit that was set aside for it goes to the longest waiter, or else back to the pool. A request takes no wakeup from anyone else, and leaves nobody asleep beside a unit who wasn't already.
+- If a woken thread is canceled before it resumes, its signal or unit goes to the longest waiter. With no waiter, the unit goes back to the pool. Once the thread has resumed, passing either on is up to its cleanups.
+- A request itself takes no wakeup from anyone else, and leaves nobody asleep beside a unit who wasn't already.
 - A request allocates no memory. The compiler checks that in this package's own native builds, and not in an importer's.
 
 **Sleepers and units**
@@ -187,24 +189,31 @@ These are proved for any script, of every request and every turn, whether `step`
 - A thread loses a lock only by unlocking it or waiting on its condition, and a held unit only by releasing or consuming it. So neither a request nor a thread's end hides a leak.
 - A pool's units that are available, set aside and held add up to those given and produced, less those consumed.
 
-**Runs**
+**Runs and audits**
 - Every run ends, and only when no thread can move. `run_with_trace` returns each of its events.
-- An audit lists every held lock and unit, stuck thread, missed wakeup and refusal, every thread that ran out of steps with protected sections open, with their number, and nothing else. It never lists an idle thread as stuck. If it's empty, every thread is idle or has finished with no section open, every lock is free, and every unit that wasn't consumed is back in its pool.
+- An audit lists every held lock and unit, stuck thread, missed wakeup and refusal, and every thread that ran out of steps with protected sections open. It lists nothing else, and never calls an idle thread stuck.
+- If an audit is empty, every thread is idle or has finished with no section open, every lock is free, and every unit that wasn't consumed is back in its pool. A unit counts as consumed even if a canceled thread's cleanup threw it away.
 - Whichever pools are inboxes, an audit reports every thread that's left asleep beside a unit that it's waiting for, and every sleeper that has been asked to stop.
-- `add_pool` marks the new pool exactly when it's asked to, and changes no other mark. Starting a machine, a turn and a request never call the one function that reads a mark.
-- A rehearsal's trials begin before the target's first step, and skip none up to the last trial. The steps that it lists as untried are exactly those with no trial after them.
-- A rehearsal never gives up early, however long the run. A step is untried only if the baseline's run ends with the target canceled, stuck or idle in that step or an earlier one.
-- A rehearsal is clean exactly when no step is untried, and neither its baseline nor any trial has a finding. So a clean one has a trial before the target's first step, and after every one of its steps.
+- `add_pool` makes an inbox exactly when you ask for one, and changes no other pool's mark.
+- Marking a pool never changes how threads run. The proved part is that starting a machine, a turn and a request never ask whether a pool is an inbox. That whole runs are the same is only tested.
 
-**Surveys**
-- A survey is clean exactly when it's finished, with no finding and no untried step. It's finished exactly when its search has no move left on its list to try.
-- Its `moves_tried` is never over the limit. An unfinished survey has reached the limit, lists no untried steps, and is never clean.
+**Rehearsals and surveys**
+
+These proofs cover what a rehearsal or a survey says of itself. That it finds the faults in your script is only tested, so "clean" isn't a proof that the script is safe.
+- A rehearsal is clean exactly when no step is untried, and neither its baseline nor any trial has a finding.
+- It lists a trial before the target's first step. Each step then has a trial after it, or else is listed as untried.
+- It never gives up early, however long the run. A step is untried only if the baseline's run ends with the target canceled, stuck or idle in that step or an earlier one.
+- A survey is clean exactly when it's finished, with no finding and no untried step.
+- Its `moves_tried` is never over the limit. If the limit cuts it short, it's unfinished, lists no untried steps, and isn't clean. Nothing else leaves it unfinished.
 - Every example replays on a new machine, after which no thread can move and the audit has its finding. This is checked on every call, by a replay, and what's proved is that no example skips the check. The replay itself is only tested.
 
-The proofs are about calls that return. That a call with valid handles doesn't panic is only tested, and so is the rest:
-- Thread-local values and the order of their destructors, what `acquire` and the waits do when they aren't canceled, the outcome that a sleeping joiner learns, the order of the threads that one broadcast wakes, the order of an audit's list, and that it gives each finding only once. These, and the methods that read a machine, are compared with a plain model on thousands of random scripts.
-- That a rehearsal's baseline is the run with no request, that it tries every turn within a step, that each trial has the right findings, and that its untried steps are in order. Rehearsals are compared with canceling a new run at every turn.
-- That a finished survey lists every finding, once and in order, that its examples have the fewest requests and the right `request_count`, that its untried steps are right, and that `moves_tried` counts its moves. Surveys are compared with a plain search of the model on 1,300 random scripts, and on 600 with inboxes. A survey skips a run that comes to a place where it has been, or that only puts off a step that no other thread can see, and both reasons are tested along random runs of 4,000 scripts. [test/survey_size.stet](test/survey_size.stet) fails if either of the table's first two rows takes 10 seconds.
+**Only tested**
+
+The proofs are about calls that return. That a call with valid handles doesn't panic is only tested, and so are these:
+- The rest of what steps do. That includes thread-local values, that each destructor runs and in what order, what `acquire` and the waits do when they aren't canceled, and the order in which a broadcast wakes threads. It also includes refusing a misused `wait`, `wait_for`, `unprotect`, `pop_cleanup` or `dismiss_cleanup`. These, and the methods that read a machine, are compared with a plain model on thousands of random scripts.
+- The order of an audit's list, and that it gives each finding once, except that a refusal is listed each time it happened. Audits are compared with the same model.
+- That each of a rehearsal's trials really makes its request and has the right findings, that every turn within a step is tried, that the baseline is the run with no request, and that the untried steps are in order. Rehearsals are compared with canceling a new run at every turn.
+- That a finished survey has covered every schedule and lists every finding, once and in order, that its examples have the fewest requests and the right `request_count`, that its untried steps are right, and that `moves_tried` counts its moves. Surveys are compared with a plain search of the model on 1,300 random scripts, and on 600 with inboxes. The shortcuts by which a survey skips runs that would add no finding are tested on 4,000 scripts. [test/survey_size.stet](test/survey_size.stet) fails if either of the first two surveys in [the table of sizes](#surveying) takes 10 seconds.
 - That threads run the same whichever pools are marked. Marked and unmarked runs of 500 random scripts are compared turn by turn.
 - The rest of building a script, the order in which the schedules run threads, and the narrator's words.
 - Constant time. [test/constant_time.stet](test/constant_time.stet), which `stet test --scripts` runs, fails if a request takes 20 times as long in a machine with 200 times the threads.
