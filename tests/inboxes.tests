@@ -1,23 +1,13 @@
-import orderly { Machine, Narrator, Rehearsal, Schedule, Script, Step, Thread }
+import orderly { Machine, Rehearsal, Schedule, Script, Step, Thread }
 import random
 import ./office {
-  buffers, door, first_threads, gate, headings, letters, office, reader, ready, sendings, told,
+  audit, buffers, door, first_threads, gate, headings, letters, office, reader, ready, sendings,
+  taker, told, with_inbox,
 }
 import ./samples { markings, sample, thread_count }
 
 const ann = Thread(0)
-const taker: List<Step> = [:acquire(letters), :consume(letters)]
 const protected_taker: List<Step> = [Step.protect] + taker + [Step.unprotect]
-
-// `letters` is an inbox, and `buffers` is unmarked. Both start empty.
-fn with_inbox(threads: [(Str, [Step])]) -> Script {
-  office(threads, buffer_count: 0, has_inbox: true)
-}
-
-fn audit(script: Script) -> List<Text> {
-  var machine = Machine(script)
-  machine.run_and_audit().map(finding => Narrator(script).finding(finding))
-}
 
 test "three readers with two letters are clean, but only if their pool is an inbox" {
   sender = sendings(2)

@@ -21,6 +21,8 @@ pub const reader: List<Step> = [
   :consume(letters),
 ]
 
+pub const taker: List<Step> = [:acquire(letters), :consume(letters)]
+
 pub fn sendings(count: Size) -> List<Step> {
   sending: List<Step> = [:lock(door), :produce(letters), :signal(ready), :unlock(door)]
   List.filled(count, sending).join([])
@@ -46,6 +48,16 @@ pub fn office(threads: [(Str, [Step])], buffer_count: u32 = 1, has_inbox: Bool =
   handles = threads.map(((name, _)) => script.add_thread(name))
   for index, (_, steps) in threads { script.add_steps(handles[index], steps) }
   script
+}
+
+// `letters` is an inbox, and `buffers` is unmarked. Both start empty.
+pub fn with_inbox(threads: [(Str, [Step])]) -> Script {
+  office(threads, buffer_count: 0, has_inbox: true)
+}
+
+pub fn audit(script: Script) -> List<Text> {
+  var machine = Machine(script)
+  machine.run_and_audit().map(finding => Narrator(script).finding(finding))
 }
 
 // Returns a survey, once each of its examples has been replayed.
