@@ -93,6 +93,7 @@ pub fn Narrator.finding(self, finding: Finding) -> Text {
     :missed_wakeup(thread, condition, pool) =>
       "{thread.name} is waiting on {condition.name} although {pool.name} isn't empty"
     :refused(thread, action, misuse) => @event(Event { thread, action, effect: :refused(misuse) })
+    :units_thrown_away(thread, pool, count) => "{thread.name} threw away {count} of {pool.name}"
   }
 }
 

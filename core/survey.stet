@@ -74,6 +74,7 @@ fn place_in_audit(finding: Finding) -> (Int, Thread) {
     :sections_open(thread, _) => (2, thread)
     :stuck(thread, _) | :missed_wakeup(thread, _, _) => (3, thread)
     :refused(thread, _, _) => (4, thread)
+    :units_thrown_away(thread, _, _) => (5, thread)
   }
 }
 

@@ -3,7 +3,7 @@
 
 import random
 import ./machine { Finding }
-import /tests/samples { jumpy_sample, sample }
+import /tests/samples { jumpy_sample, sample, trading_sample }
 
 fn Trail.choices(self) -> List<Choice> {
   var choices = List<Choice>()
@@ -43,7 +43,14 @@ fn Trail.outlook(self) -> Outlook {
 // Looks at each place on a number of random runs of a script. Its first two threads are targets.
 fn wander(seed: Int, look: fn(Trail)) {
   var rng = random.new(seed)
-  (script, _) = if seed % 2 == 0 { sample(edit rng, 3, 5) } else { jumpy_sample(edit rng, 3, 6) }
+  (script, _) = if seed >= 4000 {
+    trading_sample(edit rng, 3, 2)
+  } else if seed % 2 == 0 {
+    sample(edit rng, 3, 5)
+  } else {
+    jumpy_sample(edit rng, 3, 6)
+  }
+
   var trail = Trail(script, [Thread(0), Thread(1)])
   for _ in 0..12 {
     trail.rewind(rng.below(trail.moves.size + 1) / 2)
@@ -59,7 +66,7 @@ fn wander(seed: Int, look: fn(Trail)) {
 
 test "places with the same snapshot have the same outlook" {
   set_time_limit(120s)
-  for seed in 0..4000 {
+  for seed in 0..5000 {
     var outlooks = Map<List<Fact>, Outlook>()
     wander(seed, trail => {
       outlook = trail.outlook()
@@ -70,7 +77,7 @@ test "places with the same snapshot have the same outlook" {
 
 test "a private turn and any other move can be made in either order" {
   set_time_limit(120s)
-  for seed in 0..4000 {
+  for seed in 0..5000 {
     wander(seed, trail => {
       private = trail.private_choice() else return
       for other in trail.choices().filter(choice => choice != private) {
@@ -81,7 +88,7 @@ test "a private turn and any other move can be made in either order" {
 }
 
 test "the choices are the ready threads, and the unasked targets that aren't unwinding" {
-  for seed in 0..4000 {
+  for seed in 0..5000 {
     wander(seed, trail => {
       asked = trail.moves.filter_map(move => if move is :request(request) {
         some(Int(request.target))

@@ -1,7 +1,7 @@
-import orderly { Finding, Local, Lock, Machine, Pool, Thread }
+import orderly { Finding, Local, Lock, Machine, Pool, Script, Thread }
 import random
 import ./model { Model }
-import ./samples { markings, sample, thread_count }
+import ./samples { markings, sample, thread_count, trading_sample }
 
 // Gives the same random turns and requests to a machine and to the model.
 fn compare_one_run(seed: Int) {
@@ -48,21 +48,36 @@ test "a run ends only when nobody can move, and its audit lists what the model h
   for seed in 0..1000 {
     var rng = random.new(seed)
     (script, start) = sample(edit rng, inboxes: inboxes)
-    var machine = Machine(script, :seeded(seed)), model = start, refusals = List<Finding>()
-    for event in machine.run_with_trace() {
-      expect model.step(Int(event.thread)) == event
-      if event.effect is :refused(misuse) {
-        refusals.push(:refused(event.thread, event.action, misuse))
-      }
-    }
-
-    for id in 0..thread_count { expect model.step(id) is none }
-    expect machine.run_and_audit()
-      == holdings(model) + open_sections(model) + sleepers(model) + refusals
+    compare_audits(script, start, seed)
   }
 }
 
-pub fn holdings(model: Model) -> List<Finding> {
+test "an audit agrees with the model on 3,000 scripts that trade units" {
+  for seed in 0..3000 {
+    var rng = random.new(seed)
+    (script, start) = trading_sample(edit rng, thread_count, 4)
+    compare_audits(script, start, seed)
+  }
+}
+
+fn compare_audits(script: Script, take model: Model, seed: Int) {
+  var machine = Machine(script, :seeded(seed)), refusals = List<Finding>()
+  for event in machine.run_with_trace() {
+    expect model.step(Int(event.thread)) == event
+    if event.effect is :refused(misuse) {
+      refusals.push(:refused(event.thread, event.action, misuse))
+    }
+  }
+
+  for id in 0..thread_count { expect model.step(id) is none }
+  expect machine.run_and_audit() == plain_audit(model, refusals)
+}
+
+pub fn plain_audit(model: Model, refusals: [Finding]) -> List<Finding> {
+  holdings(model) + open_sections(model) + sleepers(model) + refusals + thrown_away(model)
+}
+
+fn holdings(model: Model) -> List<Finding> {
   var findings = List<Finding>()
   for lock in [Lock(0), Lock(1)] {
     for id, thread in model.threads {
@@ -80,7 +95,7 @@ pub fn holdings(model: Model) -> List<Finding> {
   findings
 }
 
-pub fn open_sections(model: Model) -> List<Finding> {
+fn open_sections(model: Model) -> List<Finding> {
   var findings = List<Finding>()
   for id, thread in model.threads {
     if thread.steps.is_empty() and thread.outcome is not none and thread.sections != 0 {
@@ -91,7 +106,7 @@ pub fn open_sections(model: Model) -> List<Finding> {
   findings
 }
 
-pub fn sleepers(model: Model) -> List<Finding> {
+fn sleepers(model: Model) -> List<Finding> {
   var findings = List<Finding>()
   for id, thread in model.threads {
     if thread.is_finished or is_idle(model, id) { continue }
@@ -115,4 +130,16 @@ fn is_idle(model: Model, id: Int) -> Bool {
     and model.inboxes.has(pool)
     and model.units[Int(pool)] == 0
     and not thread.is_asked
+}
+
+fn thrown_away(model: Model) -> List<Finding> {
+  var findings = List<Finding>()
+  for id, thread in model.threads {
+    for pool in [Pool(0), Pool(1)] {
+      count = thread.thrown_away.count(unit => unit == pool)
+      if count > 0 { findings.push(:units_thrown_away(Thread(id), pool, count)) }
+    }
+  }
+
+  findings
 }

@@ -26,6 +26,7 @@ pub data ModelThread {
   values: List<(Local, Int)> = [],
   locks: List<Lock> = [],
   units: List<Pool> = [],
+  thrown_away: List<Pool> = [],
 }
 
 pub data Model {
@@ -175,7 +176,11 @@ fn Model.perform(edit self, id: Int, step: Step) -> Effect {
     :release(pool) | :consume(pool) => {
       at = @threads[id].units.find(pool) else return :refused(:unit_not_held)
       @threads[id].units.remove(at)
-      if step is :release(_) { _ = @add_unit(pool) }
+      if step is :release(_) {
+        _ = @add_unit(pool)
+      } else if @threads[id].outcome == :canceled {
+        @threads[id].thrown_away.push(pool)
+      }
     }
     :join(other) => {
       if Int(other) == id { return :refused(:joins_itself) }

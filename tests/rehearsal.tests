@@ -1,7 +1,7 @@
 import orderly { Machine, Pool, Rehearsal, Schedule, Script, Step, Thread, Trial }
 import random
 import ./careful { borrower_count, careful_script }
-import ./samples { markings, sample, thread_count }
+import ./samples { markings, sample, thread_count, trading_sample }
 
 test "a rehearsal finds the steps at which a buffer would leak" {
   var script = Script()
@@ -120,6 +120,16 @@ test "a rehearsal agrees with canceling a new run at every turn" {
     tried =
       rehearsal.trials.filter(trial => trial.status is :running).map(trial => trial.steps_begun)
     expect rehearsal.untried_steps == steps.filter(step => not tried.has(step))
+  }
+}
+
+test "a rehearsal agrees too on scripts that trade units" {
+  for seed in 0..300 {
+    var rng = random.new(seed)
+    (script, _) = trading_sample(edit rng, 3, 4)
+    target = Thread(seed % 3)
+    expect Rehearsal(script, target, :seeded(seed)).trials
+      == plain_trials(script, target, :seeded(seed))
   }
 }
 

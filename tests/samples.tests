@@ -28,20 +28,53 @@ pub fn jumpy_sample(edit rng: Rng, count: Size, step_count: Size) -> (Script, Mo
   with_threads(threads, edit rng)
 }
 
+// The same, but the threads take and give units in every way, often in a cleanup or a destructor,
+// and often cancel each other.
+pub fn trading_sample(edit rng: Rng, count: Size, phrase_count: Size) -> (Script, Model) {
+  threads =
+    List.filled_by(count, _ => List.filled_by(phrase_count, _ => trade(edit rng, count)).join([]))
+  destructor = random_transfer(edit rng, Pool(0))
+  with_threads(threads, edit rng, first_destructor: destructor)
+}
+
+fn trade(edit rng: Rng, count: Size) -> List<Step> {
+  pool = Pool(usually_zero(edit rng))
+  transfer = random_transfer(edit rng, pool)
+  holding: List<Step> = [:produce(pool), :acquire(pool)]
+  match rng.below(12) {
+    0..=2 => holding + [:push_cleanup(transfer), :test_cancel]
+    3 => holding + [:set_local(Local(0), 1), :test_cancel]
+    4 => holding + [as_step(transfer)]
+    5 => [:acquire(pool), :push_cleanup(transfer)]
+    6 => [:pop_cleanup]
+    7 | 8 => [:cancel(Thread(rng.below(count)))]
+    else => random_phrase(edit rng, count)
+  }
+}
+
+fn random_transfer(edit rng: Rng, pool: Pool) -> Cleanup {
+  [Cleanup.consume(pool), :consume(pool), :release(pool), :produce(pool)][rng.below(4)]
+}
+
 fn loose_step(edit rng: Rng, count: Size) -> Step {
   if rng.chance(0.3) { return :test_cancel }
   phrase = random_phrase(edit rng, count)
   phrase[rng.below(phrase.size)]
 }
 
-fn with_threads(step_lists: [List<Step>], edit rng: Rng, inboxes: [Pool] = []) -> (Script, Model) {
+fn with_threads(
+  step_lists: [List<Step>],
+  edit rng: Rng,
+  inboxes: [Pool] = [],
+  first_destructor: Cleanup? = none,
+) -> (Script, Model) {
   count = step_lists.size
   model = Model {
     threads: step_lists.map(steps => ModelThread { steps }),
     condition_locks: [Lock(0), Lock(rng.below(2))],
     units: [0, rng.below(3)],
     inboxes,
-    destructors: [random_cleanup(edit rng, count), none],
+    destructors: [first_destructor else random_cleanup(edit rng, count), none],
   }
 
   var script = Script()

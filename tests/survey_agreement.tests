@@ -3,7 +3,7 @@ import random
 import ./model { Model }
 import ./office { checked_survey }
 import ./plain_survey { plain_survey }
-import ./samples { jumpy_sample, markings, sample }
+import ./samples { jumpy_sample, markings, sample, trading_sample }
 
 // Two threads with long scripts, or three or four with shorter ones. About half are targets.
 fn small_sample(seed: Int, inboxes: [Pool] = []) -> (Script, Model, List<Thread>) {
@@ -30,6 +30,7 @@ fn rank(finding: Finding) -> (Int, Thread) {
     :sections_open(thread, _) => (3, thread)
     :stuck(thread, _) | :missed_wakeup(thread, _, _) => (4, thread)
     :refused(thread, _, _) => (5, thread)
+    :units_thrown_away(thread, _, _) => (6, thread)
   }
 }
 
@@ -55,6 +56,15 @@ test "a survey agrees with the plain one on 600 scripts with inboxes" {
   for seed in 0..600 {
     (script, model, targets) = small_sample(seed, markings[seed % markings.size])
     compare_surveys(script, model, targets)
+  }
+}
+
+test "a survey agrees with the plain one on 500 scripts that trade units" {
+  set_time_limit(120s)
+  for seed in 0..500 {
+    var rng = random.new(seed)
+    (script, model) = trading_sample(edit rng, 2, 3)
+    compare_surveys(script, model, [Thread(0), Thread(1)][..seed % 3])
   }
 }
 

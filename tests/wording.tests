@@ -47,6 +47,7 @@ test told_finding {
   :sections_open(bo, 1000)                      => "bo left 1000 protected sections open"
   :missed_wakeup(ann, bell, jobs)               => "ann is waiting on bell although jobs isn't empty"
   :refused(bo, :destroy(id, 4), :unit_not_held) => "bo: destroy id = 4, refused because it holds none"
+  :units_thrown_away(bo, jobs, 1000)            => "bo threw away 1000 of jobs"
 }
 
 test told_status {

@@ -12,6 +12,8 @@ pub type Finding =
   // The thread sleeps in `wait_for` although the pool has a unit, because nobody signaled it.
   | missed_wakeup(Thread, Condition, Pool)
   | refused(Thread, Action, Misuse)
+  // The thread's cleanups and destructors consumed this many units after it was canceled.
+  | units_thrown_away(Thread, Pool, Size)
 
 // Runs until all threads are finished or asleep, and lists what's wrong by then: the locks and the
 // units that are held, the protected sections that were left open, the sleepers that aren't idle,
@@ -168,7 +170,7 @@ spec fn Machine.shows(self, finding: Finding) -> Bool {
       and not @waits_for_work(thread)
     :missed_wakeup(thread, condition, pool) =>
       @status_of(thread) == :waiting(condition) and @unnoticed_pool(thread) == pool
-    :refused(_, _, _) => false
+    :refused(_, _, _) | :units_thrown_away(_, _, _) => false
   }
 }
 
