@@ -74,7 +74,7 @@ A cleanup, or a local's destructor, is a `lock`, `unlock`, `signal`, `broadcast`
 | `machine.next()`, `machine.step(thread)` | Takes one turn, of the schedule's thread or of yours, and returns its event |
 | `machine.cancel(thread)` | Makes a request, and says what became of it |
 | `machine.run()`, `machine.run_with_trace()` | Takes turns until all threads are finished or asleep |
-| `machine.run_and_audit()` | Does the same, and lists held locks and units, protected sections that were left open, stuck threads, missed wakeups and refused steps. An [idle](#waiting-for-work) thread isn't stuck |
+| `machine.run_and_audit()` | Does the same, and lists held locks and units, protected sections that were left open, stuck threads, missed wakeups, refused steps and [lost messages](#lost-messages). An [idle](#waiting-for-work) thread isn't stuck |
 | `status`, `outcome`, `owner`, `available`, `held`, `local` | Read a machine between turns |
 | `Rehearsal(script, thread, schedule)` | Tries a request before every turn, and audits each run. Read its `baseline`, `trials` and `untried_steps`, or ask `is_clean()` |
 | `Survey(script, targets, limit)` | Covers every schedule, with a request or none to each target. Read its `examples`, `untried` and `is_finished`, or ask `is_clean()` |
@@ -160,6 +160,12 @@ Without the mark, the worker that gets no job is reported as stuck. With it, tha
 Every other sleeper is reported, even one that's joining an idle thread. So are an idle thread's held locks, held units and refusals. A target's steps still have to be tried, so a rehearsal isn't clean if its own target ends idle. Rehearse a worker that gets a job, or use a survey, which only needs each target to get one in some run.
 
 In all else an inbox is like any other pool. It may start with units, as in `add_pool("jobs", 2, is_inbox: true)`.
+
+## Lost messages
+
+A unit that a canceled thread consumes, in a cleanup or a destructor, is thrown away. An audit gives the count for each such thread and pool, as in `ann threw away 1 of letters`, in the order that the threads and then the pools were added. Any other `consume` is proper use, even while a request is waiting.
+
+A script can't show whether the work was done, so a cleanup that consumes a message which has been handled is reported too. Consume a handled message before the next cancellation point.
 
 ## Speed
 

@@ -16,6 +16,7 @@ part machine/snapshots
 import random
 import ./board { Board, Queue }
 import ./events { Action, Delivery, Effect, Event, Misuse, Outcome, Status, Wakeup }
+import ./ledger { Ledger }
 import ./lifecycle { Lifecycle }
 import ./locals { Locals }
 import ./script { Cleanup, Condition, Local, Lock, Pool, Script, Step, Thread }
@@ -40,6 +41,7 @@ pub type Machine {
   held_units: Map<(Thread, Pool), Size> = Map(),
   watchers: Watchers,
   refusals: List<Finding> = [],
+  ledger: Ledger = Ledger(),
   // How many turns the threads have taken in all.
   pub readonly turns: Size = 0,
   // Every event so far. Only proofs keep this.
@@ -192,6 +194,7 @@ pub fn Machine.step(edit self, thread: Thread) -> ignorable Event? {
 
   if effect is :refused(misuse) { @refusals.push(:refused(thread, action, misuse)) }
   event = Event { thread, action, effect }
+  if @pool_thrown_away(event) is some(pool) { @ledger.note_thrown_away(thread, pool) }
   @history = proof_only(@history + [event])
   proof if status is :running {
     shuffle_keeps_effect(old self, started, self, event)

@@ -66,15 +66,15 @@ pub fn Survey.new(script: Script, targets: [Thread], limit: Size = 5_000_000) ->
   Survey { examples: search.sorted_examples(), untried, is_finished, moves_tried, limit }
 }
 
-// Returns the place of a finding's kind, and its thread.
-fn place_in_audit(finding: Finding) -> (Int, Thread) {
+// Returns the place of a finding's kind, its thread, and its pool if the kind goes by that too.
+fn place_in_audit(finding: Finding) -> (Int, Thread, Int) {
   match finding {
-    :lock_held(thread, _) => (0, thread)
-    :units_held(thread, _, _) => (1, thread)
-    :sections_open(thread, _) => (2, thread)
-    :stuck(thread, _) | :missed_wakeup(thread, _, _) => (3, thread)
-    :refused(thread, _, _) => (4, thread)
-    :units_thrown_away(thread, _, _) => (5, thread)
+    :lock_held(thread, _) => (0, thread, 0)
+    :units_held(thread, _, _) => (1, thread, 0)
+    :sections_open(thread, _) => (2, thread, 0)
+    :stuck(thread, _) | :missed_wakeup(thread, _, _) => (3, thread, 0)
+    :refused(thread, _, _) => (4, thread, 0)
+    :units_thrown_away(thread, pool, _) => (5, thread, Int(pool))
   }
 }
 

@@ -17,7 +17,7 @@ pub type Finding =
 
 // Runs until all threads are finished or asleep, and lists what's wrong by then: the locks and the
 // units that are held, the protected sections that were left open, the sleepers that aren't idle,
-// and every action that was refused.
+// every action that was refused, and the units that were thrown away.
 pub fn Machine.run_and_audit(edit self) -> List<Finding> {
   claim terminates
   claim @is_at_rest() and (old @history).is_prefix_of(@history)
@@ -44,7 +44,7 @@ pub fn Machine.run_and_audit(edit self) -> List<Finding> {
   claim if result.is_empty() { @has_left_nothing() } by { nothing_to_find(self) }
 
   @run()
-  @held_locks() + @held_pools() + @unclosed_sections() + @sleepers() + @refusals
+  @held_locks() + @held_pools() + @unclosed_sections() + @sleepers() + @refusals + @thrown_away()
 }
 
 fn Machine.held_locks(self) -> List<Finding> {
@@ -115,6 +115,11 @@ fn Machine.sleepers(self) -> List<Finding> {
   }
 
   findings
+}
+
+fn Machine.thrown_away(self) -> List<Finding> {
+  @ledger.thrown_away()
+    .map(((thread, pool, count)) => Finding.units_thrown_away(thread, pool, count))
 }
 
 // Whether a thread sleeps for an empty inbox, and nobody has asked it to stop.

@@ -58,3 +58,21 @@ fn Machine.offer_unit(edit self, pool: Pool) -> Thread? {
   @board.move(heir, :granted(pool))
   heir
 }
+
+// If the turn that has just been taken threw a unit away, returns its pool. A canceled thread has
+// left its steps, so only a cleanup or a destructor can do that.
+fn Machine.pool_thrown_away(self, event: Event) -> Pool? {
+  some(:consume(pool)) = @step_done(event) else return none
+  if @outcome(event.thread) == :canceled { pool } else { none }
+}
+
+// Returns what a turn carried out, whether as a step, a cleanup or a destructor.
+fn Machine.step_done(self, event: Event) -> Step? {
+  if event.effect is not :done { return none }
+  match event.action {
+    :step(step) => step
+    :cleanup(cleanup) => cleanup.step()
+    :destroy(local, _) => (try @script.locals[local].destructor).step()
+    :resume | :finish(_) => none
+  }
+}

@@ -3,7 +3,14 @@
 part of machine
 
 // One item of a snapshot.
-pub type Fact = thread(Standing) | owner(Thread?) | available(Size) | held(Thread, Pool, Size)
+pub type Fact =
+  | thread(Standing)
+  | owner(Thread?)
+  | available(Size)
+  | held(Thread, Pool, Size)
+  // The thread was canceled, and has yet to finish. That only matters while it holds a unit.
+  | may_throw_away(Thread)
+  | thrown_away(Thread, Pool, Size)
 
 // Scripts have no branches, so `steps_begun` settles which cleanups and locals a thread has, and
 // whether its step is a cleanup. Unwinding only removes the newest, so it's enough to count them.
@@ -34,7 +41,15 @@ internal fn Machine.snapshot(self, is_target: SideTable<Thread, Bool>) -> List<F
   for owner in @owners.items { facts.push(:owner(owner)) }
   for count in @available_units.items { facts.push(:available(count)) }
   for finding in @held_pools() {
-    if finding is :units_held(thread, pool, count) { facts.push(:held(thread, pool, count)) }
+    :units_held(thread, pool, count) = finding else continue
+    facts.push(:held(thread, pool, count))
+    if @outcome(thread) == :canceled and @status(thread) is not :finished {
+      facts.push(:may_throw_away(thread))
+    }
+  }
+
+  for (thread, pool, count) in @ledger.thrown_away() {
+    facts.push(:thrown_away(thread, pool, count))
   }
 
   facts

@@ -1,0 +1,18 @@
+// The harm that threads have done with units, which would leave no other trace for an audit.
+
+import ./script { Pool, Thread }
+
+pub type Ledger { thrown_counts: Map<(Thread, Pool), Size> = Map() }
+
+pub fn Ledger.new() -> Ledger { Ledger {} }
+
+pub fn Ledger.note_thrown_away(edit self, thread: Thread, pool: Pool) {
+  @thrown_counts.get_or_insert((thread, pool), 0) += 1
+}
+
+// Returns each count of units that were thrown away, by thread and then by pool.
+pub fn Ledger.thrown_away(self) -> List<(Thread, Pool, Size)> {
+  var entries = @thrown_counts.entry_list()
+  entries.sort_by(entry => entry.key)
+  entries.map(entry => (entry.key.0, entry.key.1, entry.value))
+}
