@@ -94,6 +94,8 @@ pub fn Narrator.finding(self, finding: Finding) -> Text {
       "{thread.name} is waiting on {condition.name} although {pool.name} isn't empty"
     :refused(thread, action, misuse) => @event(Event { thread, action, effect: :refused(misuse) })
     :units_thrown_away(thread, pool, count) => "{thread.name} threw away {count} of {pool.name}"
+    :unlocked_addition(thread, pool, lock) =>
+      "{thread.name} added to {pool.name} without holding {lock.name}"
   }
 }
 

@@ -66,15 +66,17 @@ pub fn Survey.new(script: Script, targets: [Thread], limit: Size = 5_000_000) ->
   Survey { examples: search.sorted_examples(), untried, is_finished, moves_tried, limit }
 }
 
-// Returns the place of a finding's kind, its thread, and its pool if the kind goes by that too.
-fn place_in_audit(finding: Finding) -> (Int, Thread, Int) {
+// Returns the place of a finding's kind, its thread, and its pool and lock if the kind goes by
+// those.
+fn place_in_audit(finding: Finding) -> (Int, Thread, Int, Int) {
   match finding {
-    :lock_held(thread, _) => (0, thread, 0)
-    :units_held(thread, _, _) => (1, thread, 0)
-    :sections_open(thread, _) => (2, thread, 0)
-    :stuck(thread, _) | :missed_wakeup(thread, _, _) => (3, thread, 0)
-    :refused(thread, _, _) => (4, thread, 0)
-    :units_thrown_away(thread, pool, _) => (5, thread, Int(pool))
+    :lock_held(thread, _) => (0, thread, 0, 0)
+    :units_held(thread, _, _) => (1, thread, 0, 0)
+    :sections_open(thread, _) => (2, thread, 0, 0)
+    :stuck(thread, _) | :missed_wakeup(thread, _, _) => (3, thread, 0, 0)
+    :refused(thread, _, _) => (4, thread, 0, 0)
+    :units_thrown_away(thread, pool, _) => (5, thread, Int(pool), 0)
+    :unlocked_addition(thread, pool, lock) => (6, thread, Int(pool), Int(lock))
   }
 }
 

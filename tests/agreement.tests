@@ -74,7 +74,12 @@ fn compare_audits(script: Script, take model: Model, seed: Int) {
 }
 
 pub fn plain_audit(model: Model, refusals: [Finding]) -> List<Finding> {
-  holdings(model) + open_sections(model) + sleepers(model) + refusals + thrown_away(model)
+  holdings(model)
+    + open_sections(model)
+    + sleepers(model)
+    + refusals
+    + thrown_away(model)
+    + unlocked_additions(model)
 }
 
 fn holdings(model: Model) -> List<Finding> {
@@ -138,6 +143,17 @@ fn thrown_away(model: Model) -> List<Finding> {
     for pool in [Pool(0), Pool(1)] {
       count = thread.thrown_away.count(unit => unit == pool)
       if count > 0 { findings.push(:units_thrown_away(Thread(id), pool, count)) }
+    }
+  }
+
+  findings
+}
+
+fn unlocked_additions(model: Model) -> List<Finding> {
+  var findings = List<Finding>()
+  for id, thread in model.threads {
+    for (pool, lock) in thread.unlocked.sorted() {
+      findings.push(:unlocked_addition(Thread(id), pool, lock))
     }
   }
 

@@ -27,10 +27,14 @@ pub data ModelThread {
   locks: List<Lock> = [],
   units: List<Pool> = [],
   thrown_away: List<Pool> = [],
+  // Each pool that it has added to without a lock that it needed.
+  unlocked: List<(Pool, Lock)> = [],
 }
 
 pub data Model {
   threads: List<ModelThread>,
+  // All of the script's `wait_for` steps.
+  waits: List<Step>,
   condition_locks: List<Lock>,
   units: List<Int>,
   inboxes: List<Pool>,
@@ -164,7 +168,7 @@ fn Model.perform(edit self, id: Int, step: Step) -> Effect {
     :broadcast(condition) => while @wake_first(:condition(condition)) is some(other) {
       @regain_lock(other, condition)
     }
-    :produce(pool) => _ = @add_unit(pool)
+    :produce(pool) => @send(id, pool)
     :acquire(pool) if @units[Int(pool)] > 0 => {
       @units[Int(pool)] -= 1
       @threads[id].units.push(pool)
@@ -177,7 +181,7 @@ fn Model.perform(edit self, id: Int, step: Step) -> Effect {
       at = @threads[id].units.find(pool) else return :refused(:unit_not_held)
       @threads[id].units.remove(at)
       if step is :release(_) {
-        _ = @add_unit(pool)
+        @send(id, pool)
       } else if @threads[id].outcome == :canceled {
         @threads[id].thrown_away.push(pool)
       }
@@ -265,6 +269,16 @@ fn Model.signal(edit self, condition: Condition) -> Int? {
   @threads[other].has_wakeup = true
   @regain_lock(other, condition)
   other
+}
+
+fn Model.send(edit self, id: Int, pool: Pool) {
+  for index, lock in @condition_locks {
+    if @waits.has(:wait_for(Condition(index), pool)) and not @threads[id].locks.has(lock) {
+      @threads[id].unlocked.push_unique((pool, lock))
+    }
+  }
+
+  _ = @add_unit(pool)
 }
 
 fn Model.add_unit(edit self, pool: Pool) -> Int? {

@@ -48,6 +48,7 @@ fn trade(edit rng: Rng, count: Size) -> List<Step> {
     5 => [:acquire(pool), :push_cleanup(transfer)]
     6 => [:pop_cleanup]
     7 | 8 => [:cancel(Thread(rng.below(count)))]
+    9 => [:lock(Lock(0)), :wait_for(Condition(rng.below(2)), pool), :push_cleanup(:unlock(Lock(0)))]
     else => random_phrase(edit rng, count)
   }
 }
@@ -71,6 +72,7 @@ fn with_threads(
   count = step_lists.size
   model = Model {
     threads: step_lists.map(steps => ModelThread { steps }),
+    waits: step_lists.join([]).filter(step => step is :wait_for(_, _)),
     condition_locks: [Lock(0), Lock(rng.below(2))],
     units: [0, rng.below(3)],
     inboxes,

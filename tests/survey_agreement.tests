@@ -31,6 +31,7 @@ fn rank(finding: Finding) -> (Int, Thread) {
     :stuck(thread, _) | :missed_wakeup(thread, _, _) => (4, thread)
     :refused(thread, _, _) => (5, thread)
     :units_thrown_away(thread, _, _) => (6, thread)
+    :unlocked_addition(thread, _, _) => (7, thread)
   }
 }
 

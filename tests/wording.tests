@@ -48,6 +48,7 @@ test told_finding {
   :missed_wakeup(ann, bell, jobs)               => "ann is waiting on bell although jobs isn't empty"
   :refused(bo, :destroy(id, 4), :unit_not_held) => "bo: destroy id = 4, refused because it holds none"
   :units_thrown_away(bo, jobs, 1000)            => "bo threw away 1000 of jobs"
+  :unlocked_addition(ann, jobs, door)           => "ann added to jobs without holding door"
 }
 
 test told_status {

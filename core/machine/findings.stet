@@ -14,6 +14,8 @@ pub type Finding =
   | refused(Thread, Action, Misuse)
   // The thread's cleanups and destructors consumed this many units after it was canceled.
   | units_thrown_away(Thread, Pool, Size)
+  // The thread added a unit to a pool without holding the lock of a `wait_for` that names it.
+  | unlocked_addition(Thread, Pool, Lock)
 
 // Runs until all threads are finished or asleep, and lists what's wrong by then: the locks and the
 // units that are held, the protected sections that were left open, the sleepers that aren't idle,
@@ -175,7 +177,7 @@ spec fn Machine.shows(self, finding: Finding) -> Bool {
       and not @waits_for_work(thread)
     :missed_wakeup(thread, condition, pool) =>
       @status_of(thread) == :waiting(condition) and @unnoticed_pool(thread) == pool
-    :refused(_, _, _) | :units_thrown_away(_, _, _) => false
+    :refused(_, _, _) | :units_thrown_away(_, _, _) | :unlocked_addition(_, _, _) => false
   }
 }
 
