@@ -21,6 +21,8 @@ None.
 15. Marking a pool as an inbox never changes how my threads run.
 16. A thread that's left asleep beside a unit that it's waiting for is always reported.
 17. If a canceled thread throws a unit away, the audit says so.
+18. If a thread adds to a `wait_for`'s pool without its lock, the audit says so.
+19. Reporting either of those never changes how my threads run.
 
 ## Other rules
 - All threads start together, in the order that they were added. Scripts have no loops, branches or timers, so every run ends.
@@ -33,11 +35,11 @@ None.
 - Any number of threads may join one thread, any number of times.
 - Thread-local values are destroyed newest first. Overwriting a value doesn't make it newer.
 - A thread can be idle inside a protected section, and that section isn't listed as left open.
-- An audit lists held locks, held units, open sections, sleepers, refusals and units that were thrown away, in that order. Open sections get one finding for each thread, with their number, in the order that the threads were added.
+- An audit lists held locks, held units, open sections, sleepers, refusals, units that were thrown away and additions without a lock, in that order. Open sections get one finding for each thread, with their number, in the order that the threads were added.
 - A thread that's stuck in its last step hasn't run out of steps, even if that step is a `pop_cleanup`. One that's stuck in a cleanup or a destructor after its last step has.
 - A rehearsal leaves out a trial that differs from the one before only in its turn.
 - The same survey always gives the same examples. A target that's listed twice counts once.
-- A survey lists its findings by their requests, then by kind in an audit's order, and then by thread. Stuck threads and missed wakeups are one kind, as they are in an audit. Units that were thrown away then go by pool, and each different count is a finding.
+- A survey lists its findings by their requests, then by kind in an audit's order, and then by thread. Stuck threads and missed wakeups are one kind, as they are in an audit. Units that were thrown away then go by pool, and each different count is a finding. Additions without a lock then go by pool and by lock.
 - A target that the script has asked to stop can still get the survey's one request, until it starts to unwind.
 - A step is tried even if its target only gets that far after a request to another target.
 - A survey that needs exactly as many moves as its limit finishes. Retracing moves that it has already tried doesn't count toward the limit.

@@ -74,7 +74,7 @@ A cleanup, or a local's destructor, is a `lock`, `unlock`, `signal`, `broadcast`
 | `machine.next()`, `machine.step(thread)` | Takes one turn, of the schedule's thread or of yours, and returns its event |
 | `machine.cancel(thread)` | Makes a request, and says what became of it |
 | `machine.run()`, `machine.run_with_trace()` | Takes turns until all threads are finished or asleep |
-| `machine.run_and_audit()` | Does the same, and lists held locks and units, protected sections that were left open, stuck threads, missed wakeups, refused steps and [lost messages](#lost-messages). An [idle](#waiting-for-work) thread isn't stuck |
+| `machine.run_and_audit()` | Does the same, and lists held locks and units, protected sections that were left open, stuck threads, missed wakeups, refused steps, [lost messages](#lost-messages) and [unlocked senders](#unlocked-senders). An [idle](#waiting-for-work) thread isn't stuck |
 | `status`, `outcome`, `owner`, `available`, `held`, `local` | Read a machine between turns |
 | `Rehearsal(script, thread, schedule)` | Tries a request before every turn, and audits each run. Read its `baseline`, `trials` and `untried_steps`, or ask `is_clean()` |
 | `Survey(script, targets, limit)` | Covers every schedule, with a request or none to each target. Read its `examples`, `untried` and `is_finished`, or ask `is_clean()` |
@@ -166,6 +166,12 @@ In all else an inbox is like any other pool. It may start with units, as in `add
 A unit that a canceled thread consumes, in a cleanup or a destructor, is thrown away. An audit gives the count for each such thread and pool, as in `ann threw away 1 of letters`, in the order that the threads and then the pools were added. Any other `consume` is proper use, even while a request is waiting.
 
 A script can't show whether the work was done, so a cleanup that consumes a message which has been handled is reported too. Consume a handled message before the next cancellation point.
+
+## Unlocked senders
+
+If any `wait_for` in the script names a pool, reached or not, a thread must hold that condition's lock when it adds a unit to the pool. Adding means a `produce`, or a `release` that isn't refused, as a step, a cleanup or a destructor. A unit that a request passes on doesn't count. The unit is still added, and an audit lists `sender added to letters without holding door`, once for each thread, pool and lock, in the order that those were added.
+
+With real threads, that's the classic lost wakeup: a reader finds no letter, the sender adds one and signals nobody, and the reader sleeps beside it. Here `wait_for` looks and sleeps in one turn, so no schedule has that race, and this rule stands in for it. So it also reports a sender that's safe because it locks afterward, to signal.
 
 ## Speed
 

@@ -1,13 +1,20 @@
 // The harm that threads have done with units, which would leave no other trace for an audit.
 
-import ./script { Pool, Thread }
+import ./script { Lock, Pool, Thread }
 
-pub type Ledger { thrown_counts: Map<(Thread, Pool), Size> = Map() }
+pub type Ledger {
+  thrown_counts: Map<(Thread, Pool), Size> = Map(),
+  additions: Set<(Thread, Pool, Lock)> = Set(),
+}
 
 pub fn Ledger.new() -> Ledger { Ledger {} }
 
 pub fn Ledger.note_thrown_away(edit self, thread: Thread, pool: Pool) {
   @thrown_counts.get_or_insert((thread, pool), 0) += 1
+}
+
+pub fn Ledger.note_unlocked_addition(edit self, thread: Thread, pool: Pool, lock: Lock) {
+  @additions.add((thread, pool, lock))
 }
 
 // Returns each count of units that were thrown away, by thread and then by pool.
@@ -16,3 +23,6 @@ pub fn Ledger.thrown_away(self) -> List<(Thread, Pool, Size)> {
   entries.sort_by(entry => entry.key)
   entries.map(entry => (entry.key.0, entry.key.1, entry.value))
 }
+
+// Returns each different one, by thread, then pool, and then lock.
+pub fn Ledger.unlocked_additions(self) -> List<(Thread, Pool, Lock)> { @additions.keys().sorted() }

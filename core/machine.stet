@@ -195,6 +195,7 @@ pub fn Machine.step(edit self, thread: Thread) -> ignorable Event? {
   if effect is :refused(misuse) { @refusals.push(:refused(thread, action, misuse)) }
   event = Event { thread, action, effect }
   if @pool_thrown_away(event) is some(pool) { @ledger.note_thrown_away(thread, pool) }
+  for (pool, lock) in @locks_skipped(event) { @ledger.note_unlocked_addition(thread, pool, lock) }
   @history = proof_only(@history + [event])
   proof if status is :running {
     shuffle_keeps_effect(old self, started, self, event)

@@ -93,7 +93,15 @@ internal fn Step.is_private(self) -> Bool {
 internal data ThreadEntry { name: Text, steps: List<Step> = [] }
 internal data LockEntry { name: Text }
 internal data ConditionEntry { name: Text, lock: Lock }
-internal type PoolEntry { internal name: Text, internal units: u32, is_inbox: Bool }
+
+internal type PoolEntry {
+  internal name: Text,
+  internal units: u32,
+  is_inbox: Bool,
+  // The lock of each `wait_for` that names the pool. Whoever adds a unit has to hold them all.
+  internal locks: Set<Lock> = Set(),
+}
+
 internal data LocalEntry { name: Text, destructor: Cleanup? }
 
 pub type Script {
@@ -117,6 +125,9 @@ pub fn Script.add_thread(edit self, name: Str, steps: [Step] = []) -> Thread {
 pub fn Script.add_steps(edit self, thread: Thread, steps: [Step]) {
   if not steps.all(step => @has_handles_of(step)) { panic("a step has another script's handle") }
   @threads[thread].steps.extend(steps)
+  for step in steps {
+    if step is :wait_for(condition, pool) { @pools[pool].locks.add(@conditions[condition].lock) }
+  }
 }
 
 pub fn Script.add_lock(edit self, name: Str) -> Lock {

@@ -1,6 +1,5 @@
 // Covers every way that a script can run, and keeps an example of each thing that can go wrong.
 
-import ./events { Event }
 import ./machine { Finding }
 import ./moves { Move, audit_after }
 import ./rehearsal { steps_from }
@@ -88,7 +87,7 @@ type Search {
   branches: List<Branch> = [],
   examples: Map<Finding, Example> = Map(),
   visits: Visits = Visits(),
-  // The trail has a refusal that needs an example, so it has to be followed to the end of a run.
+  // The trail has a lasting finding that needs an example, so it has to be followed to a run's end.
   owes_example: Bool = false,
   // The last step of each target that's tried. Every earlier one is tried on the way to it.
   last_tried_steps: Map<Thread, Size>,
@@ -113,8 +112,8 @@ fn Search.new(script: Script, targets: [Thread]) -> Search {
 fn Search.follow(edit self, branch: Branch) {
   @trail.rewind(branch.depth)
   if not branch.is_private { @add_branch(@trail.next_choice(branch.choice)) }
-  if @trail.make(branch.choice) is :turn(Event { thread, action, effect: :refused(misuse) })
-      and @needs_example(:refused(thread, action, misuse)) {
+  if @trail.make(branch.choice) is :turn(event)
+      and @trail.machine.lasting_findings(event).any(finding => @needs_example(finding)) {
     @owes_example = true
   }
 

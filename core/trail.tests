@@ -11,18 +11,18 @@ fn Trail.choices(self) -> List<Choice> {
   choices
 }
 
-// Where some moves lead, and what was refused on the way.
-type Result { snapshot: List<Fact>, refusals: List<(Thread, Text)> }
+// Where some moves lead, and the lasting findings on the way.
+type Result { snapshot: List<Fact>, findings: List<Text> }
 
 fn Trail.after(self, choices: [Choice]) -> Result {
-  var trail = copy self, refusals = List<(Thread, Text)>()
+  var trail = copy self, findings = List<Text>()
   for choice in choices {
-    if trail.make(choice) is :turn(event) and event.effect is :refused(misuse) {
-      refusals.push((event.thread, "{event.action} {misuse}"))
+    if trail.make(choice) is :turn(event) {
+      findings.append(trail.machine.lasting_findings(event).map(finding => "{finding}"))
     }
   }
 
-  Result { snapshot: trail.snapshot(), refusals: refusals.sorted() }
+  Result { snapshot: trail.snapshot(), findings: findings.sorted() }
 }
 
 // All that a survey could learn by going on from a place.
@@ -33,7 +33,8 @@ fn Trail.outlook(self) -> Outlook {
   Outlook {
     results: @choices().map(choice => (choice, @after([choice]))),
     ending: if @is_at_rest() {
-      machine.run_and_audit().filter(finding => finding is not :refused(_, _, _))
+      machine.run_and_audit()
+        .filter(finding => finding is not :refused(_, _, _) | :unlocked_addition(_, _, _))
     } else {
       none
     },

@@ -91,6 +91,7 @@ test "a reader that found its letter set aside for a canceled thread still gets 
   for thread in [ann, bo, sender, bo] { run_alone(edit machine, thread) }
   expect machine.status(ann) == :granted(letters) and machine.status(bo) == :waiting(has_mail)
   expect machine.cancel(ann) == :pending
-  expect machine.run_and_audit() == []
+  expect machine.run_and_audit()
+    == [:unlocked_addition(ann, letters, mailbox), :unlocked_addition(sender, letters, mailbox)]
   expect machine.outcome(ann) == :canceled and machine.outcome(bo) == :completed
 }

@@ -1,6 +1,6 @@
 import orderly { Machine, Pool, Rehearsal, Schedule, Script, Step, Thread, Trial }
 import random
-import ./careful { borrower_count, careful_script }
+import ./careful { borrower_count, careful_script, is_as_careful }
 import ./samples { markings, sample, thread_count, trading_sample }
 
 test "a rehearsal finds the steps at which a buffer would leak" {
@@ -135,12 +135,14 @@ test "a rehearsal agrees too on scripts that trade units" {
 
 // Here a request that has to wait at one turn may be acted on at once at the next.
 test "a rehearsal agrees too where a pool is waited for in both ways" {
+  is_locked = each(true, false)
   for seed in 0..300 {
     var rng = random.new(seed)
-    script = careful_script(edit rng, 1)
+    script = careful_script(edit rng, 1, is_locked)
     target = Thread(seed % borrower_count)
     rehearsal = Rehearsal(script, target, :seeded(seed))
     expect rehearsal.trials == plain_trials(script, target, :seeded(seed))
-    expect rehearsal.is_clean()
+    expect is_as_careful(rehearsal.baseline, is_locked) and rehearsal.untried_steps == []
+    expect rehearsal.trials.all(trial => is_as_careful(trial.findings, is_locked))
   }
 }

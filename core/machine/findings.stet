@@ -19,7 +19,7 @@ pub type Finding =
 
 // Runs until all threads are finished or asleep, and lists what's wrong by then: the locks and the
 // units that are held, the protected sections that were left open, the sleepers that aren't idle,
-// every action that was refused, and the units that were thrown away.
+// every action that was refused, the units that were thrown away, and additions without a lock.
 pub fn Machine.run_and_audit(edit self) -> List<Finding> {
   claim terminates
   claim @is_at_rest() and (old @history).is_prefix_of(@history)
@@ -46,7 +46,13 @@ pub fn Machine.run_and_audit(edit self) -> List<Finding> {
   claim if result.is_empty() { @has_left_nothing() } by { nothing_to_find(self) }
 
   @run()
-  @held_locks() + @held_pools() + @unclosed_sections() + @sleepers() + @refusals + @thrown_away()
+  @held_locks()
+    + @held_pools()
+    + @unclosed_sections()
+    + @sleepers()
+    + @refusals
+    + @thrown_away()
+    + @unlocked_additions()
 }
 
 fn Machine.held_locks(self) -> List<Finding> {
@@ -122,6 +128,11 @@ fn Machine.sleepers(self) -> List<Finding> {
 fn Machine.thrown_away(self) -> List<Finding> {
   @ledger.thrown_away()
     .map(((thread, pool, count)) => Finding.units_thrown_away(thread, pool, count))
+}
+
+fn Machine.unlocked_additions(self) -> List<Finding> {
+  @ledger.unlocked_additions()
+    .map(((thread, pool, lock)) => Finding.unlocked_addition(thread, pool, lock))
 }
 
 // Whether a thread sleeps for an empty inbox, and nobody has asked it to stop.

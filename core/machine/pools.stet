@@ -66,6 +66,18 @@ fn Machine.pool_thrown_away(self, event: Event) -> Pool? {
   if @outcome(event.thread) == :canceled { pool } else { none }
 }
 
+// If the turn that has just been taken added a unit, returns its pool with each lock that the
+// thread should have held and didn't.
+fn Machine.locks_skipped(self, event: Event) -> List<(Pool, Lock)> {
+  some(:produce(pool) | :release(pool)) = @step_done(event) else return []
+  var skipped = List<(Pool, Lock)>()
+  for lock in @script.pools[pool].locks {
+    if @owners[lock] != event.thread { skipped.push((pool, lock)) }
+  }
+
+  skipped
+}
+
 // Returns what a turn carried out, whether as a step, a cleanup or a destructor.
 fn Machine.step_done(self, event: Event) -> Step? {
   if event.effect is not :done { return none }

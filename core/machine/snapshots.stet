@@ -29,7 +29,7 @@ pub data Standing {
 pub type Stage = undisturbed | requested | unwinding
 
 // Two machines of one script that have the same snapshot can make the same moves, with the same
-// refusals, and end with the same other findings. Their earlier refusals may differ.
+// lasting findings, and end with the same other findings. Their earlier lasting ones may differ.
 //
 // `is_target` says which threads may get a request from outside, unless they're unwinding.
 internal fn Machine.snapshot(self, is_target: SideTable<Thread, Bool>) -> List<Fact> {
@@ -77,6 +77,12 @@ fn Machine.standing(self, thread: Thread, is_target: Bool) -> Standing {
     },
     may_get_request: is_target and not is_unwinding,
   }
+}
+
+// Returns the findings of the turn that has just been taken which no later move can change.
+internal fn Machine.lasting_findings(self, event: Event) -> List<Finding> {
+  if event.effect is :refused(misuse) { return [:refused(event.thread, event.action, misuse)] }
+  @locks_skipped(event).map(((pool, lock)) => Finding.unlocked_addition(event.thread, pool, lock))
 }
 
 // Returns a thread whose next turn is a private step. Every run from here takes that turn sooner or
