@@ -12,6 +12,8 @@ type Habit =
   | clears_a_new_local
   // It sets a local for each round, and clears them all before the first.
   | clears_many_locals
+  // It does the same with cleanups.
+  | dismisses_many_cleanups
   | dismisses_a_cleanup
   | pops_a_cleanup
   | closes_a_section
@@ -29,6 +31,9 @@ fn script_with(habit: Habit) -> (Script, Thread) {
   if habit is :clears_many_locals {
     script.add_steps(worker, locals.map(local => Step.set_local(local, 1)))
     script.add_steps(worker, locals.map(local => Step.clear_local(local)))
+  } else if habit is :dismisses_many_cleanups {
+    script.add_steps(worker, List.filled(round_count, Step.push_cleanup(:work(1))))
+    script.add_steps(worker, List.filled(round_count, Step.dismiss_cleanup))
   }
 
   for local in locals {
@@ -42,7 +47,7 @@ fn script_with(habit: Habit) -> (Script, Thread) {
         :clear_local(job),
       ]
       :clears_a_new_local => [:set_local(local, 1), :test_cancel, :clear_local(local)]
-      :clears_many_locals => [:test_cancel]
+      :clears_many_locals | :dismisses_many_cleanups => [:test_cancel]
       :dismisses_a_cleanup => [:push_cleanup(:work(1)), :test_cancel, :dismiss_cleanup]
       :pops_a_cleanup => [:push_cleanup(:work(1)), :test_cancel, :pop_cleanup]
       :closes_a_section => [:protect, :unprotect, :test_cancel]
