@@ -1,5 +1,7 @@
-import orderly { Narrator, Step, Survey }
-import ./office { buffers, door, told, with_inbox }
+import orderly { Example, Narrator, Survey, Thread }
+import random
+import ./office { buffers, checked_survey, door, told, with_inbox }
+import ./samples { sample }
 
 test "a run is told once, and a later finding refers to it" {
   expect told(with_inbox([("ann", [:lock(door), :acquire(buffers)])]), []) == """
@@ -36,4 +38,32 @@ test "4,000 threads that are stuck in one run take 12,000 lines" {
   }
 
   expect lines[11_999] == "Stopped at the limit of 4010 moves"
+}
+
+test "every finding of 500 random surveys has its moves, or names the first finding that has them" {
+  for seed in 0..500 {
+    var rng = random.new(seed)
+    (script, _) = sample(edit rng, 3, 4)
+    (narrator, survey) = (Narrator(script), checked_survey(script, [Thread(0)]))
+    var expected = List<Text>()
+    for index, example in survey.examples {
+      if survey.examples[..index].first_where(earlier => earlier.moves == example.moves)
+          is some(first) {
+        expected.push("  Same run as: {narrator.finding(first.finding)}")
+      } else {
+        expected.append(example.moves.map(move => "  {narrator.move(move)}"))
+      }
+    }
+
+    text = narrator.survey(survey)
+    expect text.lines().filter(line => line.starts_with("  ")).join("\n") == expected.join("\n")
+
+    // Runs are the same if their moves are, whether or not they're stored together.
+    examples = survey.examples.map(example => Example {
+      ..example,
+      moves: Frozen.of(copy example.moves[..]),
+    })
+
+    expect narrator.survey(Survey { ..survey, examples }) == text
+  }
 }
