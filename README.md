@@ -117,6 +117,8 @@ A run is a series of moves, each a turn of any ready thread or a request to a ta
 
 An example has a `finding`, a `request_count` and its `moves`, each a `:turn(event)` or a `:request(request)`. To replay it, call `move.replay(edit machine)` for each, on a new machine. That returns false if the move went differently.
 
+The narrator prints each run once. If an earlier finding's example has the same moves, one line stands in their place and names the first such finding, as in `Same run as: ann still holds door`. Every example still holds its moves. Many different examples can still take much memory, whatever the limit, since each is a whole run: 8,000 long ones took 1.6 GB.
+
 A survey tries at most 5,000,000 moves, unless you pass another `limit`. One that needs more stops with `is_finished` false, and isn't clean. It lists what it has found, perhaps with needless requests, and no untried steps. It goes depth first, so it reaches the ends of runs, but on a large script those differ only in their last moves.
 
 The default limit is enough for about five threads. These were measured on one core, with readers of six steps, and a sender that has four steps for each reader:

@@ -24,11 +24,22 @@ pub fn Narrator.rehearsal(self, rehearsal: Rehearsal) -> Text {
   text
 }
 
-// Returns a line for each finding, with its example indented below it. The last lines give the
-// steps that weren't tried, or say that the survey is unfinished.
+// Returns a line for each finding, with its example indented below it, or else the first finding
+// that had the same run. The last lines give the steps that weren't tried, or say that the survey
+// is unfinished.
 pub fn Narrator.survey(self, survey: Survey) -> Text {
   if survey.is_clean() { return "Every schedule: clean" }
-  var parts = survey.examples.map(example => @example(example))
+  var first_findings = Map<Frozen<List<Move>>, Finding>(), parts = List<Text>()
+  for example in survey.examples {
+    parts.push(@heading(example))
+    if first_findings.get(example.moves) is some(first) {
+      parts.push("  Same run as: {@finding(first)}")
+    } else {
+      first_findings[example.moves] = example.finding
+      for move in example.moves { parts.push("  {@move(move)}") }
+    }
+  }
+
   parts.append(survey.untried.filter_map(untried => @not_tried(untried.target, untried.steps)))
   if not survey.is_finished {
     parts.push("Stopped at the limit of {counted(survey.limit, "move")}")
@@ -37,16 +48,14 @@ pub fn Narrator.survey(self, survey: Survey) -> Text {
   parts.join("\n")
 }
 
-fn Narrator.example(self, example: Example) -> Text {
+fn Narrator.heading(self, example: Example) -> Text {
   requests = if example.request_count == 0 {
     "no request"
   } else {
     counted(example.request_count, "request")
   }
 
-  var text = "With {requests}: {@finding(example.finding)}"
-  for move in example.moves { text.add("\n  {@move(move)}") }
-  text
+  "With {requests}: {@finding(example.finding)}"
 }
 
 // Unlike `with_noun`, this puts no commas in the number.
