@@ -1,4 +1,4 @@
-import orderly { Lock, Narrator, Script, Step, Thread }
+import orderly { Lock, Narrator, Request, Script, Step, Thread }
 import ./office {
   boss, buffers, checked_survey, door, first_threads, gate, headings, letters, office, post_office,
   reader, ready, sendings, told, worker,
@@ -135,4 +135,25 @@ test "an unfinished survey of a large script reaches the ends of runs" {
 
   expect headings(script, first_threads(30), 100_000)
     == ["With no request: hoarder still holds 1 of buffers", "Stopped at the limit of 100000 moves"]
+}
+
+test "a thread that's stuck regaining its lock is told with its condition" {
+  var script = office([("worker", []), ("other", [])])
+  room = script.add_condition("room", door)
+  script.add_steps(worker, [:lock(door), :wait(ready), :wait(room), :unlock(door)])
+  script.add_steps(other, [:signal(ready), :lock(door), :signal(ready), :signal(room)])
+  lines = headings(script, [])
+  expect lines[0] == "With no request: other still holds door"
+  expect lines[1..].sorted() == [
+    "With no request: worker is stuck waiting to lock door",
+    "With no request: worker is stuck waiting to regain door after a signal, in its wait on ready",
+    "With no request: worker is stuck waiting to regain door after a signal, in its wait on room",
+  ]
+}
+
+test "a request's moment doesn't name the condition twice" {
+  script = office([("worker", [:lock(door), :wait(ready)])])
+  request = Request { target: worker, steps_begun: 2, status: :relocking(ready, :signal) }
+  expect Narrator(script).move(:request(request))
+    == "Cancel worker in step 2, wait(ready), waiting to regain door after a signal"
 }
