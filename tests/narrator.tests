@@ -1,4 +1,6 @@
-import orderly { Machine, Narrator, Rehearsal, Script }
+import orderly { Finding, Machine, Narrator, Rehearsal, Script }
+import random
+import ./samples { sample, thread_count, trading_sample }
 
 test "events and findings are told with the script's names" {
   var script = Script()
@@ -34,4 +36,22 @@ test "a rehearsal is told with every finding, however many there are" {
 
   expect Narrator(script).rehearsal(Rehearsal(script, ann))
     == "With no request:{lines}\nCancel ann before it starts:{lines}"
+}
+
+// Samples all have the same names for the same handles, and no name twice.
+test "different findings never read the same" {
+  var meanings = Map<Text, Finding>()
+  for seed in 0..10_000 {
+    var rng = random.new(seed)
+    (script, _) = if seed % 2 == 0 {
+      sample(edit rng)
+    } else {
+      trading_sample(edit rng, thread_count, 4)
+    }
+
+    var machine = Machine(script, :seeded(seed))
+    for finding in machine.run_and_audit() {
+      expect meanings.get_or_insert(Narrator(script).finding(finding), finding) == finding
+    }
+  }
 }

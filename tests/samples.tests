@@ -80,14 +80,14 @@ fn with_threads(
   }
 
   var script = Script()
-  threads = model.threads.map(_ => script.add_thread("thread"))
-  for _ in 0..2 { _ = script.add_lock("lock") }
-  for lock in model.condition_locks { _ = script.add_condition("condition", lock) }
+  threads = List.filled_by(count, id => script.add_thread("thread {id}"))
+  for index in 0..2 { _ = script.add_lock("lock {index}") }
+  for index, lock in model.condition_locks { _ = script.add_condition("condition {index}", lock) }
   for index, units in model.units {
-    _ = script.add_pool("pool", u32(units), is_inbox: inboxes.has(Pool(index)))
+    _ = script.add_pool("pool {index}", u32(units), is_inbox: inboxes.has(Pool(index)))
   }
 
-  for destructor in model.destructors { _ = script.add_local("local", destructor) }
+  for index, destructor in model.destructors { _ = script.add_local("local {index}", destructor) }
   for id, thread in threads { script.add_steps(thread, model.threads[id].steps) }
   (script, model)
 }
