@@ -38,6 +38,7 @@ None.
 - A thread can be idle inside a protected section, and that section isn't listed as left open.
 - An audit lists held locks, held units, open sections, sleepers, refusals, units that were thrown away and additions without a lock, in that order. Open sections get one finding for each thread, with their number, in the order that the threads were added.
 - A thread that's stuck in its last step hasn't run out of steps, even if that step is a `pop_cleanup`. One that's stuck in a cleanup or a destructor after its last step has.
+- The finding of a thread that's stuck regaining a lock ends by naming the condition, as in `, in its wait on ready`. The words for a request's moment don't.
 - A rehearsal leaves out a trial that differs from the one before only in its turn.
 - The same survey always gives the same examples. A target that's listed twice counts once.
 - A survey lists its findings by their requests, then by kind in an audit's order, and then by thread. Stuck threads and missed wakeups are one kind, as they are in an audit. Units that were thrown away then go by pool, and each different count is a finding. Additions without a lock then go by pool and by lock.

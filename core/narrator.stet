@@ -98,6 +98,8 @@ pub fn Narrator.finding(self, finding: Finding) -> Text {
     :units_held(thread, pool, count) => "{thread.name} still holds {count} of {pool.name}"
     :sections_open(thread, count) =>
       "{thread.name} left {count} protected {if count == 1 { "section" } else { "sections" }} open"
+    :stuck(thread, status) if status is :relocking(condition, _) =>
+      "{thread.name} is stuck {@status(status)}, in its wait on {condition.name}"
     :stuck(thread, status) => "{thread.name} is stuck {@status(status)}"
     :missed_wakeup(thread, condition, pool) =>
       "{thread.name} is waiting on {condition.name} although {pool.name} isn't empty"

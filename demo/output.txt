@@ -10,15 +10,15 @@ Cancel ann after step 1, lock(mailbox):
   sender is stuck waiting to lock mailbox
 Cancel ann in step 2, wait_for(has_mail, letters), waiting on has_mail:
   ann still holds mailbox
-  bo is stuck waiting to regain mailbox after a signal
+  bo is stuck waiting to regain mailbox after a signal, in its wait on has_mail
   sender is stuck waiting to lock mailbox
 Cancel ann in step 2, wait_for(has_mail, letters), waiting to regain mailbox after a signal:
   ann still holds mailbox
-  bo is stuck waiting to regain mailbox after a signal
+  bo is stuck waiting to regain mailbox after a signal, in its wait on has_mail
   sender is stuck waiting to lock mailbox
 Cancel ann in step 2, wait_for(has_mail, letters), woken by a signal:
   ann still holds mailbox
-  bo is stuck waiting to regain mailbox after a signal
+  bo is stuck waiting to regain mailbox after a signal, in its wait on has_mail
   sender is stuck waiting to lock mailbox
 Cancel ann after step 2, wait_for(has_mail, letters):
   ann still holds 1 of letters

@@ -72,8 +72,10 @@ test "a plain wait is stuck, and so is a join of an idle thread" {
 }
 
 test "a reader that can't regain its lock is stuck" {
-  expect audit(with_inbox([("ann", reader), ("sender", [:lock(door), :signal(ready)])]))
-    == ["sender still holds door", "ann is stuck waiting to regain door after a signal"]
+  expect audit(with_inbox([("ann", reader), ("sender", [:lock(door), :signal(ready)])])) == [
+    "sender still holds door",
+    "ann is stuck waiting to regain door after a signal, in its wait on ready",
+  ]
 }
 
 test "an inbox may start with units" {

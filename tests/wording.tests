@@ -54,7 +54,7 @@ test told_finding {
 test told_status {
   :locking(door)            => "ann is stuck waiting to lock door"
   :waiting(bell)            => "ann is stuck waiting on bell"
-  :relocking(bell, :cancel) => "ann is stuck waiting to regain door after a cancel"
+  :relocking(bell, :cancel) => "ann is stuck waiting to regain door after a cancel, in its wait on bell"
   :woken(bell, :broadcast)  => "ann is stuck woken by a broadcast"
   :acquiring(jobs)          => "ann is stuck waiting to acquire jobs"
   :granted(jobs)            => "ann is stuck woken for one of jobs"
