@@ -193,9 +193,8 @@ pub fn Machine.step(edit self, thread: Thread) -> ignorable Event? {
   }
 
   if effect is :refused(misuse) { @refusals.push(:refused(thread, action, misuse)) }
+  if effect is :done and @transfer_by(action) is some(transfer) { @note_transfer(thread, transfer) }
   event = Event { thread, action, effect }
-  if @pool_thrown_away(event) is some(pool) { @ledger.note_thrown_away(thread, pool) }
-  for (pool, lock) in @locks_skipped(event) { @ledger.note_unlocked_addition(thread, pool, lock) }
   @history = proof_only(@history + [event])
   proof if status is :running {
     shuffle_keeps_effect(old self, started, self, event)

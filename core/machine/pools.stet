@@ -59,32 +59,43 @@ fn Machine.offer_unit(edit self, pool: Pool) -> Thread? {
   heir
 }
 
-// If the turn that has just been taken threw a unit away, returns its pool. A canceled thread has
-// left its steps, so only a cleanup or a destructor can do that.
-fn Machine.pool_thrown_away(self, event: Event) -> Pool? {
-  some(:consume(pool)) = @step_done(event) else return none
-  if @outcome(event.thread) == :canceled { pool } else { none }
+type Transfer = added(Pool) | consumed(Pool)
+
+// Returns what a step, a cleanup or a destructor does to a pool's units, if it isn't refused.
+fn Machine.transfer_by(self, action: Action) -> Transfer? {
+  match action {
+    :step(:produce(pool) | :release(pool)) => :added(pool)
+    :step(:consume(pool)) => :consumed(pool)
+    :cleanup(cleanup) => transfer_by_cleanup(cleanup)
+    :destroy(local, _) => transfer_by_cleanup(try @script.locals[local].destructor)
+    :step(_) | :resume | :finish(_) => none
+  }
 }
 
-// If the turn that has just been taken added a unit, returns its pool with each lock that the
-// thread should have held and didn't.
-fn Machine.locks_skipped(self, event: Event) -> List<(Pool, Lock)> {
-  some(:produce(pool) | :release(pool)) = @step_done(event) else return []
-  var skipped = List<(Pool, Lock)>()
+fn transfer_by_cleanup(cleanup: Cleanup) -> Transfer? {
+  match cleanup {
+    :produce(pool) | :release(pool) => :added(pool)
+    :consume(pool) => :consumed(pool)
+    else => none
+  }
+}
+
+fn Machine.note_transfer(edit self, thread: Thread, transfer: Transfer) {
+  match transfer {
+    :added(pool) => for lock in @locks_lacked(thread, pool) {
+      @ledger.note_unlocked_addition(thread, pool, lock)
+    }
+    // A canceled thread has left its steps, so this was a cleanup or a destructor.
+    :consumed(pool) => if @outcome(thread) == :canceled { @ledger.note_thrown_away(thread, pool) }
+  }
+}
+
+// Returns the locks that a thread needs in order to add to a pool, and doesn't hold.
+fn Machine.locks_lacked(self, thread: Thread, pool: Pool) -> List<Lock> {
+  var lacked = List<Lock>()
   for lock in @script.pools[pool].locks {
-    if @owners[lock] != event.thread { skipped.push((pool, lock)) }
+    if @owners[lock] != thread { lacked.push(lock) }
   }
 
-  skipped
-}
-
-// Returns what a turn carried out, whether as a step, a cleanup or a destructor.
-fn Machine.step_done(self, event: Event) -> Step? {
-  if event.effect is not :done { return none }
-  match event.action {
-    :step(step) => step
-    :cleanup(cleanup) => cleanup.step()
-    :destroy(local, _) => (try @script.locals[local].destructor).step()
-    :resume | :finish(_) => none
-  }
+  lacked
 }
