@@ -6,6 +6,7 @@ pub type Ledger {
   thrown_counts: Map<(Thread, Pool), Size> = Map(),
   additions: Set<(Thread, Pool, Lock)> = Set(),
 }
+  claim every _, count in @thrown_counts { count > 0 }
 
 pub fn Ledger.new() -> Ledger { Ledger {} }
 
@@ -26,3 +27,13 @@ pub fn Ledger.thrown_away(self) -> List<(Thread, Pool, Size)> {
 
 // Returns each different one, by thread, then pool, and then lock.
 pub fn Ledger.unlocked_additions(self) -> List<(Thread, Pool, Lock)> { @additions.keys().sorted() }
+
+pub spec fn Ledger.thrown_count(self, thread: Thread, pool: Pool) -> Int {
+  @thrown_counts.get((thread, pool)) else 0
+}
+
+pub spec fn Ledger.has_addition(self, thread: Thread, pool: Pool, lock: Lock) -> Bool {
+  @additions.has((thread, pool, lock))
+}
+
+pub spec fn Ledger.is_empty(self) -> Bool { @thrown_counts.is_empty() and @additions.is_empty() }

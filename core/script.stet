@@ -111,6 +111,16 @@ pub type Script {
   internal readonly pools: List<PoolEntry> = [],
   internal readonly locals: List<LocalEntry> = [],
 }
+  claim every thread in @threads {
+    every step in thread.steps {
+      if step is :wait_for(condition, pool) {
+        Int(condition) < @conditions.size and Int(pool) < @pools.size
+      }
+    }
+  }
+  claim every pool: Pool {
+    every lock: Lock { @lists_lock(pool, lock) == @needs_lock(pool, lock) }
+  }
 
 pub fn Script.new() -> Script { Script {} }
 
@@ -125,7 +135,16 @@ pub fn Script.add_thread(edit self, name: Str, steps: [Step] = []) -> Thread {
 pub fn Script.add_steps(edit self, thread: Thread, steps: [Step]) {
   if not steps.all(step => @has_handles_of(step)) { panic("a step has another script's handle") }
   @threads[thread].steps.extend(steps)
-  for step in steps {
+  for at, step in steps {
+    invariant @pools.size == (old @pools).size
+    invariant every pool: Pool {
+      every lock: Lock {
+        @lists_lock(pool, lock)
+          == ((old self).lists_lock(pool, lock)
+            or any earlier in steps[..at] { @waits_under(earlier, pool, lock) })
+      }
+    }
+
     if step is :wait_for(condition, pool) { @pools[pool].locks.add(@conditions[condition].lock) }
   }
 }
@@ -185,4 +204,21 @@ fn Script.has_handles_of(self, step: Step) -> Bool {
     :wait_for(condition, pool) => Int(condition) < @conditions.size and Int(pool) < @pools.size
     :produce(pool) | :acquire(pool) | :release(pool) | :consume(pool) => Int(pool) < @pools.size
   }
+}
+
+spec fn Script.lists_lock(self, pool: Pool, lock: Lock) -> Bool {
+  @pools.get(Int(pool)) is some(entry) and entry.locks.has(lock)
+}
+
+// Some `wait_for` names the pool, with one of the lock's conditions.
+internal spec fn Script.needs_lock(self, pool: Pool, lock: Lock) -> Bool {
+  any thread in @threads {
+    any step in thread.steps { @waits_under(step, pool, lock) }
+  }
+}
+
+spec fn Script.waits_under(self, step: Step, pool: Pool, lock: Lock) -> Bool {
+  step is :wait_for(condition, awaited)
+    and awaited == pool
+    and @conditions.get(Int(condition))?.lock == lock
 }

@@ -126,11 +126,19 @@ fn Machine.sleepers(self) -> List<Finding> {
 }
 
 fn Machine.thrown_away(self) -> List<Finding> {
+  claim every finding: Finding {
+    result.has(finding) == (finding is :units_thrown_away(_, _, _) and @shows(finding))
+  }
+
   @ledger.thrown_away()
     .map(((thread, pool, count)) => Finding.units_thrown_away(thread, pool, count))
 }
 
 fn Machine.unlocked_additions(self) -> List<Finding> {
+  claim every finding: Finding {
+    result.has(finding) == (finding is :unlocked_addition(_, _, _) and @shows(finding))
+  }
+
   @ledger.unlocked_additions()
     .map(((thread, pool, lock)) => Finding.unlocked_addition(thread, pool, lock))
 }
@@ -188,7 +196,10 @@ spec fn Machine.shows(self, finding: Finding) -> Bool {
       and not @waits_for_work(thread)
     :missed_wakeup(thread, condition, pool) =>
       @status_of(thread) == :waiting(condition) and @unnoticed_pool(thread) == pool
-    :refused(_, _, _) | :units_thrown_away(_, _, _) | :unlocked_addition(_, _, _) => false
+    :refused(_, _, _) => false
+    :units_thrown_away(thread, pool, count) =>
+      count > 0 and count == @ledger.thrown_count(thread, pool)
+    :unlocked_addition(thread, pool, lock) => @ledger.has_addition(thread, pool, lock)
   }
 }
 
