@@ -1,4 +1,7 @@
 // The harm that threads have done with units, which would leave no other trace for an audit.
+//
+// Only `thrown_away` and `unlocked_additions` read it. A turn and a request each claim never to
+// call those, so the ledger can't change how threads run.
 
 import ./script { Lock, Pool, Thread }
 
@@ -14,8 +17,21 @@ pub fn Ledger.note_thrown_away(edit self, thread: Thread, pool: Pool) {
   @thrown_counts.get_or_insert((thread, pool), 0) += 1
 }
 
-pub fn Ledger.note_unlocked_addition(edit self, thread: Thread, pool: Pool, lock: Lock) {
-  @additions.add((thread, pool, lock))
+pub fn Ledger.note_addition(edit self, thread: Thread, pool: Pool, lacked: [Lock]) {
+  claim every key: (Thread, Pool, Lock) {
+    @additions.has(key)
+      == ((old @additions).has(key) or (key.0 == thread and key.1 == pool and lacked.has(key.2)))
+  }
+
+  for at, lock in lacked {
+    invariant every key: (Thread, Pool, Lock) {
+      @additions.has(key)
+        == ((old @additions).has(key)
+          or (key.0 == thread and key.1 == pool and lacked[..at].has(key.2)))
+    }
+
+    @additions.add((thread, pool, lock))
+  }
 }
 
 // Returns each count of units that were thrown away, by thread and then by pool.
@@ -37,3 +53,19 @@ pub spec fn Ledger.has_addition(self, thread: Thread, pool: Pool, lock: Lock) ->
 }
 
 pub spec fn Ledger.is_empty(self) -> Bool { @thrown_counts.is_empty() and @additions.is_empty() }
+
+// It has all that an earlier one had.
+pub spec fn Ledger.includes(self, earlier: Ledger) -> Bool {
+  (every thread: Thread {
+    every pool: Pool {
+      @thrown_count(thread, pool) >= earlier.thrown_count(thread, pool)
+    }
+  })
+    and every thread: Thread {
+      every pool: Pool {
+        every lock: Lock {
+          if earlier.has_addition(thread, pool, lock) { @has_addition(thread, pool, lock) }
+        }
+      }
+    }
+}

@@ -8,6 +8,7 @@ part machine/history
 part machine/joins
 part machine/lemmas
 part machine/locks
+part machine/losses
 part machine/pools
 part machine/progress
 part machine/rules
@@ -60,10 +61,12 @@ pub type Machine {
   claim every pub method {
     if (old self).matches_history() { @matches_history() }
   }
+  claim every pub method { @ledger.includes(old @ledger) }
 
 pub fn Machine.new(take script: Script, schedule: Schedule = :round_robin) -> Machine {
   claim result.history == [] and result.matches_history()
   claim identical(result.script, Frozen.of(script))
+  claim result.ledger.is_empty()
   claim Script.is_inbox never called
 
   // Every thread is ready for its first step, and no lock is held.
@@ -109,6 +112,7 @@ pub fn Machine.next(edit self) -> ignorable Event? {
   claim result is none or @is_nearer_the_end(old self)
   claim if result is some(event) { @took_turn(old self, event) } else { identical(self, old self) }
   claim Script.is_inbox never called
+  claim Ledger.thrown_away never called and Ledger.unlocked_additions never called
 
   // Without a seed, the turn goes to the thread that has been ready longest.
   claim if old @rng is none and result is some(event) {
@@ -174,7 +178,9 @@ pub fn Machine.step(edit self, thread: Thread) -> ignorable Event? {
   claim (result is not none) == is_ready(was)
   claim if result is none { identical(self, old self) }
   claim if result is some(event) { event.thread == thread and @took_turn(old self, event) }
+  claim @hides_no_loss(old self, thread)
   claim Script.is_inbox never called
+  claim Ledger.thrown_away never called and Ledger.unlocked_additions never called
 
   // A thread that's canceled in a condition wait does nothing until it has the lock, and then
   // leaves the wait before any cleanup.
@@ -209,6 +215,7 @@ pub fn Machine.step(edit self, thread: Thread) -> ignorable Event? {
     prove @shows_turn(old self, thread, action, effect)
     prove @has_effect(old self, thread, action, effect)
     prove @conserves_units(old self, action, effect)
+    prove @keeps_ledger(old self, event)
     turn_keeps_history(old self, self, event)
   }
 

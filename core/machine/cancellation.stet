@@ -12,6 +12,8 @@ pub fn Machine.cancel(edit self, thread: Thread) -> ignorable Delivery {
 
   claim never allocates
   claim Script.is_inbox never called
+  claim Ledger.thrown_away never called and Ledger.unlocked_additions never called
+  claim identical(@ledger, old @ledger)
   claim every other: Thread { @spares(old self, other) }
   claim @keeps_order(old self)
   claim @has_same_units(old self)

@@ -136,6 +136,7 @@ spec fn Machine.has_broadcast(self, before: Machine, condition: Condition) -> Bo
 }
 
 spec fn Machine.has_offered(self, before: Machine, pool: Pool) -> Bool {
+  if @owners.items != before.owners.items { return false }
   if before.is_empty(:pool(pool)) { return @available_of(pool) == before.available_of(pool) + 1 }
   any heir: Thread {
     before.board.is_first(heir, :pool(pool)) and @status_of(heir) == :granted(pool)
