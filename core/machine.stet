@@ -179,6 +179,7 @@ pub fn Machine.step(edit self, thread: Thread) -> ignorable Event? {
   claim if result is none { identical(self, old self) }
   claim if result is some(event) { event.thread == thread and @took_turn(old self, event) }
   claim @hides_no_loss(old self, thread)
+  claim @hides_no_race(old self, thread)
   claim Script.is_inbox never called
   claim Ledger.thrown_away never called and Ledger.unlocked_additions never called
 

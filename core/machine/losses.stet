@@ -46,3 +46,16 @@ spec fn Machine.hides_no_loss(self, before: Machine, thread: Thread) -> Bool {
     }
   }
 }
+
+// However a thread gives a pool a unit, it's reported unless it holds the lock under which a reader
+// is about to look there.
+spec fn Machine.hides_no_race(self, before: Machine, thread: Thread) -> Bool {
+  every reader: Thread {
+    if before.next_step(reader) is some(:wait_for(condition, pool))
+        and @script.conditions.get(Int(condition)) is some(entry)
+        and @units_of(pool) - @held_of(thread, pool)
+          > before.units_of(pool) - before.held_of(thread, pool) {
+      before.holds(thread, entry.lock) or @ledger.has_addition(thread, pool, entry.lock)
+    }
+  }
+}
