@@ -23,15 +23,7 @@ pub fn Ledger.note_addition(edit self, thread: Thread, pool: Pool, lacked: [Lock
       == ((old @additions).has(key) or (key.0 == thread and key.1 == pool and lacked.has(key.2)))
   }
 
-  for at, lock in lacked {
-    invariant every key: (Thread, Pool, Lock) {
-      @additions.has(key)
-        == ((old @additions).has(key)
-          or (key.0 == thread and key.1 == pool and lacked[..at].has(key.2)))
-    }
-
-    @additions.add((thread, pool, lock))
-  }
+  for lock in lacked { @additions.add((thread, pool, lock)) }
 }
 
 // Returns each count of units that were thrown away, by thread and then by pool.

@@ -136,7 +136,6 @@ pub fn Script.add_steps(edit self, thread: Thread, steps: [Step]) {
   if not steps.all(step => @has_handles_of(step)) { panic("a step has another script's handle") }
   @threads[thread].steps.extend(steps)
   for at, step in steps {
-    invariant @pools.size == (old @pools).size
     invariant every pool: Pool {
       every lock: Lock {
         @lists_lock(pool, lock)
