@@ -34,7 +34,6 @@ None.
 - A request has no effect on a thread that's already unwinding.
 - Any number of threads may join one thread, any number of times.
 - Thread-local values are destroyed newest first. Overwriting a value doesn't make it newer.
-- A value that has been cleared adds nothing to the time of the rest of a run, a rehearsal or a survey.
 - A thread can be idle inside a protected section, and that section isn't listed as left open.
 - An audit lists held locks, held units, open sections, sleepers, refusals, units that were thrown away and additions without a lock, in that order. Open sections get one finding for each thread, with their number, in the order that the threads were added.
 - A thread that's stuck in its last step hasn't run out of steps, even if that step is a `pop_cleanup`. One that's stuck in a cleanup or a destructor after its last step has.

@@ -177,7 +177,7 @@ With real threads, that's the classic lost wakeup: a reader finds no letter, the
 
 ## Speed
 
-A request unlinks its sleeper from a doubly linked queue, with no loop. On one core, [bench/main.stet](bench/main.stet) measures about 20 ns a request among a thousand sleepers, and 50 ns among a million, which no longer fit in the cache. A cleanup record is a tag and a 32-bit operand, and pushing or running one takes about 10 ns. A rehearsal may replay the rest of the run for each turn, so its time can grow with the square of the run's length: 100 threads of 100 steps take about a second.
+A request unlinks its sleeper from a doubly linked queue, with no loop. On one core, [bench/main.stet](bench/main.stet) measures about 20 ns a request among a thousand sleepers, and 50 ns among a million, which no longer fit in the cache. A cleanup record is a tag and a 32-bit operand, and pushing or running one takes about 12 ns. Setting or clearing a local takes constant time on average, and adding a unit takes time in proportion to the locks that its pool needs. A rehearsal may replay the rest of the run for each turn, so its time can grow with the square of the run's length: 100 threads of 100 steps take about a second.
 
 ## What's proved, and what's tested
 
@@ -205,8 +205,12 @@ These rules are proved for any script, any order of turns and any requests, apar
 
 **Runs and audits**
 - Every run ends, and only when no thread can move. `run_with_trace` returns each of its events.
-- An audit lists every held lock and unit, stuck thread, missed wakeup and refusal, and every thread that ran out of steps with protected sections open. It lists nothing else, and never calls an idle thread stuck.
-- If an audit is empty, every thread is idle or has finished with no section open, every lock is free, and every unit that wasn't consumed is back in its pool. A unit counts as consumed even if a canceled thread's cleanup threw it away.
+- An audit lists every held lock and unit, stuck thread, missed wakeup and refusal, and every thread that ran out of steps with protected sections open. It also lists each lost message and unlocked sender that the machine has recorded. It lists nothing else, and never calls an idle thread stuck.
+- If an audit is empty, every thread is idle or has finished with no section open, every lock is free, and every unit that wasn't consumed is back in its pool.
+- A turn records a unit as thrown away exactly when a canceled thread consumes it. So a canceled thread's turn never costs a pool a unit without that being counted.
+- A turn records an unlocked sender exactly when its thread produces or releases a unit without the lock of some `wait_for` that names the pool. So no thread gives a pool a unit unrecorded, without the lock under which a reader is about to look there.
+- A new machine has neither record, a request makes none, and no call takes one away.
+- Those records never change how threads run. The proved part is that a turn and a request never ask for them. Whole runs are only tested, against the plain model.
 - Whichever pools are inboxes, an audit reports every thread that's left asleep beside a unit that it's waiting for, and every sleeper that has been asked to stop.
 - `add_pool` makes an inbox exactly when you ask for one, and changes no other pool's mark.
 - Marking a pool never changes how threads run. The proved part is that starting a machine, a turn and a request never ask whether a pool is an inbox. That whole runs are the same is only tested.
@@ -227,9 +231,10 @@ The proofs are about calls that return. That a call with valid handles doesn't p
 - The rest of what steps do. That includes thread-local values, that each destructor runs and in what order, what `acquire` and the waits do when they aren't canceled, and the order in which a broadcast wakes threads. It also includes refusing a misused `wait`, `wait_for`, `unprotect`, `pop_cleanup` or `dismiss_cleanup`. These, and the methods that read a machine, are compared with a plain model on thousands of random scripts.
 - The order of an audit's list, and that it gives each finding once, except that a refusal is listed each time it happened. Audits are compared with the same model.
 - That each of a rehearsal's trials really makes its request and has the right findings, that every turn within a step is tried, that the baseline is the run with no request, and that the untried steps are in order. Rehearsals are compared with canceling a new run at every turn.
-- That a finished survey has covered every schedule and lists every finding, once and in order, that its examples have the fewest requests and the right `request_count`, that its untried steps are right, and that `moves_tried` counts its moves. Surveys are compared with a plain search of the model on 1,300 random scripts, and on 600 with inboxes. The shortcuts by which a survey skips runs that would add no finding are tested on 4,000 scripts. [test/survey_size.stet](test/survey_size.stet) fails if either of the first two surveys in [the table of sizes](#surveying) takes 10 seconds.
+- That a finished survey has covered every schedule and lists every finding, once and in order, that its examples have the fewest requests and the right `request_count`, that its untried steps are right, and that `moves_tried` counts its moves. Surveys are compared with a plain search of the model on 1,300 random scripts, on 600 with inboxes, and on 500 that trade units in cleanups and destructors. The shortcuts by which a survey skips runs that would add no finding are tested on 5,000 scripts. [test/survey_size.stet](test/survey_size.stet) fails if either of the first two surveys in [the table of sizes](#surveying) takes 10 seconds.
 - That threads run the same whichever pools are marked. Marked and unmarked runs of 500 random scripts are compared turn by turn.
-- The rest of building a script, the order in which the schedules run threads, and the narrator's words.
+- The rest of building a script, the order in which the schedules run threads, and the narrator's words. Random scripts check that it tells each run once, and that different findings don't read the same.
+- That a long thread stays quick if it undoes what it does, as by clearing its locals. [test/long_threads.stet](test/long_threads.stet) fails if a survey or a rehearsal of 120,000 such rounds takes 10 seconds.
 - Constant time. [test/constant_time.stet](test/constant_time.stet), which `stet test --scripts` runs, fails if a request takes 20 times as long in a machine with 200 times the threads.
 
 A handle that's out of range is caught at run time, by a panic in the script, machine, rehearsal or survey that's given it. One from another script that happens to be in range isn't caught.
