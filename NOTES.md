@@ -7,37 +7,35 @@ None.
 1. Every cleanup that I registered runs exactly once, newest first, before my thread finishes.
 2. If my thread is canceled in a condition wait, it has its lock back before any cleanup runs.
 3. A canceled thread never swallows a wakeup or a message that another waiter could have used.
-4. My thread is canceled only on request, at a cancellation point, and never in a protected section.
+4. My thread is canceled only on request, at a cancellation point, and never in a protected section. A request that has to wait is acted on at its next cancellation point outside one.
 5. Canceling a sleeper takes the same time however many others sleep, and they keep their order.
-6. A rehearsal misses no step that my thread reaches, and lists everything that was left held.
-7. A request that has to wait is acted on at my thread's next cancellation point outside a protected section.
-8. My thread is never left waiting for a lock that's free.
-9. No unit appears or vanishes, except by `produce` and `consume`.
-10. If a rehearsal is clean, it tried a request before my thread's first step and after every one of its steps.
-11. An audit lists every thread that ran out of steps with a protected section open, and says that of no other thread.
-12. A finished survey lists every finding that any run can leave.
+6. My thread is never left waiting for a lock that's free.
+7. No unit appears or vanishes, except by `produce` and `consume`.
+8. An audit always reports a thread that's left asleep beside a unit that it's waiting for, a canceled thread that threw a unit away, and a thread that added to a `wait_for`'s pool without its lock.
+9. An audit lists every thread that ran out of steps with a protected section open, and says that of no other thread.
+10. Neither marking a pool as an inbox, nor reporting a lost message or an unlocked sender, ever changes how my threads run.
+11. A rehearsal misses no step that my thread reaches, and lists everything that was left held. If it's clean, it tried a request before my thread's first step and after every one of its steps.
+12. A finished survey lists every finding that any run can leave, and one that stopped at its limit is never clean.
 13. If I replay a survey's example, no thread can then move, and the audit has its finding.
-14. A survey that stopped at its limit is never clean.
-15. Marking a pool as an inbox never changes how my threads run.
-16. A thread that's left asleep beside a unit that it's waiting for is always reported.
-17. If a canceled thread throws a unit away, the audit says so.
-18. If a thread adds to a `wait_for`'s pool without its lock, the audit says so.
-19. Reporting either of those never changes how my threads run.
 
 ## Other rules
-- All threads start together, in the order that they were added. Scripts have no loops, branches or timers, so every run ends.
+
+### Threads and requests
+- All threads start together, in the order that they were added. Scripts have no loops, branches or timers.
 - A misused step, such as unlocking a lock that isn't held, changes nothing and isn't a cancellation point. The thread goes on, and the audit lists it.
-- A thread that reaches its end with a request still waiting completes.
-- A cleanup that has been dismissed no longer counts as registered.
-- A thread that has been woken is still inside its wait until its next turn, and a request in between cancels it, with one exception. A thread takes the unit that's set aside for it, and the request waits, if the unit would go back to a pool that someone sleeps for in `wait_for`.
+- A thread that reaches its end with a request still waiting completes, and a request has no effect on a thread that's already unwinding.
+- A thread that has been woken is still inside its wait until its next turn, so a request in between can cancel it. If a request can't take back the unit that's set aside for a thread, the thread takes the unit, and the request waits.
 - A signal that's passed on goes to whoever has waited longest by then, even if they began after it was sent. With no waiter it's dropped. A broadcast is never passed on.
-- A request has no effect on a thread that's already unwinding.
+- A cleanup that has been dismissed no longer counts as registered.
 - Any number of threads may join one thread, any number of times.
 - Thread-local values are destroyed newest first. Overwriting a value doesn't make it newer.
-- A thread can be idle inside a protected section, and that section isn't listed as left open.
+
+### Audits
 - An audit lists held locks, held units, open sections, sleepers, refusals, units that were thrown away and additions without a lock, in that order. Open sections get one finding for each thread, with their number, in the order that the threads were added.
-- A thread that's stuck in its last step hasn't run out of steps, even if that step is a `pop_cleanup`. One that's stuck in a cleanup or a destructor after its last step has.
-- The finding of a thread that's stuck regaining a lock ends by naming the condition, as in `, in its wait on ready`. The words for a request's moment don't.
+- A thread that's stuck or idle in a step hasn't run out of steps, even if that's its last step and is a `pop_cleanup`, so its sections aren't listed as left open. One that's stuck in a cleanup or a destructor after its last step has run out.
+- The finding of a thread that's stuck regaining a lock ends by naming the condition, as in `, in its wait on ready`.
+
+### Rehearsals and surveys
 - A rehearsal leaves out a trial that differs from the one before only in its turn.
 - The same survey always gives the same examples. A target that's listed twice counts once.
 - A survey lists its findings by their requests, then by kind in an audit's order, and then by thread. Stuck threads and missed wakeups are one kind, as they are in an audit. Units that were thrown away then go by pool, and each different count is a finding. Additions without a lock then go by pool and by lock.
