@@ -3,7 +3,7 @@
 
 import random
 import ./machine { Finding }
-import /tests/samples { jumpy_sample, sample, trading_sample }
+import /tests/support/samples { jumpy_sample, sample, trading_sample }
 
 fn Trail.choices(self) -> List<Choice> {
   var choices = List<Choice>()

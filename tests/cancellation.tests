@@ -1,5 +1,5 @@
 import orderly { Event, Machine, Script, Step }
-import ./helpers { cleanups, effects, run_alone }
+import ./support/helpers { cleanups, effects, run_alone }
 
 // Returns the turns of a lone thread that's asked to stop before its first step.
 fn run_canceled(steps: [Step]) -> List<Event> {

@@ -1,5 +1,5 @@
 import orderly { Condition, Lock, Machine, Script, Step, Thread }
-import ./helpers { cleanups, effects, run_alone }
+import ./support/helpers { cleanups, effects, run_alone }
 
 const door = Lock(0)
 const bell = Condition(0)

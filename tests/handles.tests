@@ -3,7 +3,7 @@ import orderly {
 }
 import sim
 import tasks
-import ./model { as_step }
+import ./support/model { as_step }
 
 // Each kind has its own count, so a handle that's checked against the wrong list is noticed.
 fn small_script() -> Script {

@@ -1,10 +1,10 @@
 import orderly { Machine, Rehearsal, Schedule, Script, Step, Thread }
 import random
-import ./office {
+import ./support/office {
   audit, buffers, door, first_threads, gate, headings, letters, office, reader, ready, sendings,
   taker, told, with_inbox,
 }
-import ./samples { markings, sample, thread_count }
+import ./support/samples { markings, sample, thread_count }
 
 const ann = Thread(0)
 const protected_taker: List<Step> = [Step.protect] + taker + [Step.unprotect]

@@ -1,5 +1,5 @@
 import orderly { Machine, Script }
-import ./helpers { effects, run_alone }
+import ./support/helpers { effects, run_alone }
 
 test "a join returns only after the thread's cleanups, and says that it was canceled" {
   var script = Script()

@@ -1,5 +1,5 @@
 import orderly { Machine, Script }
-import ./helpers { run_alone }
+import ./support/helpers { run_alone }
 
 test "each thread has its own value" {
   var script = Script()

@@ -1,5 +1,5 @@
 import orderly { Machine, Script }
-import ./helpers { effects, run_alone }
+import ./support/helpers { effects, run_alone }
 
 test "a script with no threads has no turns" {
   var machine = Machine(Script())

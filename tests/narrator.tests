@@ -1,6 +1,6 @@
 import orderly { Finding, Machine, Narrator, Rehearsal, Script }
 import random
-import ./samples { sample, thread_count, trading_sample }
+import ./support/samples { sample, thread_count, trading_sample }
 
 test "events and findings are told with the script's names" {
   var script = Script()

@@ -1,5 +1,5 @@
 import orderly { Condition, Lock, Machine, Pool, Script, Step, Thread }
-import ./helpers { effects, run_alone }
+import ./support/helpers { effects, run_alone }
 
 const mailbox = Lock(0)
 const has_mail = Condition(0)

@@ -1,7 +1,7 @@
 import orderly { Machine, Pool, Rehearsal, Schedule, Script, Step, Thread, Trial }
 import random
 import ./careful { borrower_count, careful_script, is_as_careful }
-import ./samples { markings, sample, thread_count, trading_sample }
+import ./support/samples { markings, sample, thread_count, trading_sample }
 
 test "a rehearsal finds the steps at which a buffer would leak" {
   var script = Script()

@@ -1,7 +1,7 @@
 import orderly { Example, Narrator, Survey, Thread }
 import random
-import ./office { buffers, checked_survey, door, told, with_inbox }
-import ./samples { sample }
+import ./support/office { buffers, checked_survey, door, told, with_inbox }
+import ./support/samples { sample }
 
 test "a run is told once, and a later finding refers to it" {
   expect told(with_inbox([("ann", [:lock(door), :acquire(buffers)])]), []) == """

@@ -1,6 +1,6 @@
 import orderly { Event, Machine, Script, Step, Thread }
 import random
-import ./samples { sample, thread_count }
+import ./support/samples { sample, thread_count }
 
 test "a seed repeats its run, and seeds reach every interleaving" {
   var script = Script()

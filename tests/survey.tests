@@ -1,5 +1,7 @@
 import orderly { Finding, Script, Step, Survey, Thread, Untried }
-import ./office { boss, buffers, checked_survey, door, gate, letters, office, ready, worker }
+import ./support/office {
+  boss, buffers, checked_survey, door, gate, letters, office, ready, worker,
+}
 
 const other = Thread(1)
 

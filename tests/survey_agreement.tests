@@ -1,9 +1,9 @@
 import orderly { Finding, Pool, Script, Survey, Thread }
 import random
-import ./model { Model }
-import ./office { checked_survey }
-import ./plain_survey { plain_survey }
-import ./samples { jumpy_sample, markings, sample, trading_sample }
+import ./support/model { Model }
+import ./support/office { checked_survey }
+import ./support/plain_survey { plain_survey }
+import ./support/samples { jumpy_sample, markings, sample, trading_sample }
 
 // Two threads with long scripts, or three or four with shorter ones. About half are targets.
 fn small_sample(seed: Int, inboxes: [Pool] = []) -> (Script, Model, List<Thread>) {

@@ -1,5 +1,5 @@
 import orderly { Lock, Narrator, Request, Script, Step, Thread }
-import ./office {
+import ./support/office {
   boss, buffers, checked_survey, door, first_threads, gate, headings, letters, office, post_office,
   reader, ready, sendings, told, worker,
 }

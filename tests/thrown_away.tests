@@ -1,5 +1,7 @@
 import orderly { Narrator, Rehearsal, Script, Step, Thread }
-import ./office { audit, buffers, door, gate, headings, letters, office, taker, told, with_inbox }
+import ./support/office {
+  audit, buffers, door, gate, headings, letters, office, taker, told, with_inbox,
+}
 
 const ann = Thread(0)
 

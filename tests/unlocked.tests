@@ -1,6 +1,6 @@
 import orderly { Machine, Narrator, Rehearsal, Step, Thread }
-import ./helpers { run_alone }
-import ./office {
+import ./support/helpers { run_alone }
+import ./support/office {
   audit, buffers, door, gate, headings, letters, office, reader, ready, sendings, taker, told,
   with_inbox,
 }

@@ -2,8 +2,8 @@
 // waits for and since when. It shares the package's types, and calls none of its code.
 
 import orderly {
-  Action, Cleanup, Condition, Delivery, Effect, Event, Local, Lock, Outcome, Pool, Status, Step,
-  Thread, Wakeup,
+  Action, Cleanup, Condition, Delivery, Effect, Event, Finding, Local, Lock, Outcome, Pool, Status,
+  Step, Thread, Wakeup,
 }
 
 type Cause = lock(Lock) | condition(Condition) | pool(Pool) | thread(Thread)
@@ -300,4 +300,87 @@ pub fn as_step(cleanup: Cleanup) -> Step {
     :join(thread) => :join(thread)
     :cancel(thread) => :cancel(thread)
   }
+}
+
+// What an audit should list once no thread can move. The model doesn't keep its own refusals.
+pub fn Model.audit(self, refusals: [Finding]) -> List<Finding> {
+  @holdings() + @open_sections() + @sleepers() + refusals + @thrown_away() + @unlocked_additions()
+}
+
+fn Model.holdings(self) -> List<Finding> {
+  var findings = List<Finding>()
+  for lock in [Lock(0), Lock(1)] {
+    for id, thread in @threads {
+      if thread.locks.has(lock) { findings.push(:lock_held(Thread(id), lock)) }
+    }
+  }
+
+  for id, thread in @threads {
+    for pool in [Pool(0), Pool(1)] {
+      count = thread.units.count(unit => unit == pool)
+      if count > 0 { findings.push(:units_held(Thread(id), pool, count)) }
+    }
+  }
+
+  findings
+}
+
+fn Model.open_sections(self) -> List<Finding> {
+  var findings = List<Finding>()
+  for id, thread in @threads {
+    if thread.steps.is_empty() and thread.outcome is not none and thread.sections != 0 {
+      findings.push(:sections_open(Thread(id), thread.sections))
+    }
+  }
+
+  findings
+}
+
+fn Model.sleepers(self) -> List<Finding> {
+  var findings = List<Finding>()
+  for id, thread in @threads {
+    if thread.is_finished or @is_idle(id) { continue }
+    status = @status(id)
+    if status is :waiting(_)
+        and thread.inside is some(:wait_for(condition, pool))
+        and @units[Int(pool)] != 0 {
+      findings.push(:missed_wakeup(Thread(id), condition, pool))
+    } else {
+      findings.push(:stuck(Thread(id), status))
+    }
+  }
+
+  findings
+}
+
+fn Model.is_idle(self, id: Int) -> Bool {
+  thread = @threads[id]
+  @status(id) is :acquiring(_) | :waiting(_)
+    and thread.inside is some(:acquire(pool) | :wait_for(_, pool))
+    and @inboxes.has(pool)
+    and @units[Int(pool)] == 0
+    and not thread.is_asked
+}
+
+fn Model.thrown_away(self) -> List<Finding> {
+  var findings = List<Finding>()
+  for id, thread in @threads {
+    for pool in [Pool(0), Pool(1)] {
+      count = thread.thrown_away.count(unit => unit == pool)
+      if count > 0 { findings.push(:units_thrown_away(Thread(id), pool, count)) }
+    }
+  }
+
+  findings
+}
+
+fn Model.unlocked_additions(self) -> List<Finding> {
+  var findings = List<Finding>()
+  for id, thread in @threads {
+    for (pool, lock) in thread.unlocked.sorted() {
+      findings.push(:unlocked_addition(Thread(id), pool, lock))
+    }
+  }
+
+  findings
 }

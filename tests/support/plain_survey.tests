@@ -2,7 +2,6 @@
 // state, and takes two states to be the same only if all of their fields and their refusals are.
 
 import orderly { Finding, Thread, Untried }
-import ./agreement { plain_audit }
 import ./model { Model }
 
 pub data PlainSurvey { fewest_requests: Map<Finding, Size> = Map(), untried: List<Untried> = [] }
@@ -72,7 +71,7 @@ fn reset_clock(edit model: Model) {
 
 fn PlainSurvey.note_end(edit self, state: State) {
   requests = state.asked.count(is_asked => is_asked)
-  for finding in plain_audit(state.model, state.refusals.join([])) {
+  for finding in state.model.audit(state.refusals.join([])) {
     @fewest_requests[finding] = min(requests, @fewest_requests.get(finding) else requests)
   }
 }

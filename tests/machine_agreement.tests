@@ -1,7 +1,9 @@
+// Compares a machine's turns, requests and audits with the plain model's, on random scripts.
+
 import orderly { Finding, Local, Lock, Machine, Pool, Script, Thread }
 import random
-import ./model { Model }
-import ./samples { markings, sample, thread_count, trading_sample }
+import ./support/model { Model }
+import ./support/samples { markings, sample, thread_count, trading_sample }
 
 // Gives the same random turns and requests to a machine and to the model.
 fn compare_one_run(seed: Int) {
@@ -70,92 +72,5 @@ fn compare_audits(script: Script, take model: Model, seed: Int) {
   }
 
   for id in 0..thread_count { expect model.step(id) is none }
-  expect machine.run_and_audit() == plain_audit(model, refusals)
-}
-
-pub fn plain_audit(model: Model, refusals: [Finding]) -> List<Finding> {
-  holdings(model)
-    + open_sections(model)
-    + sleepers(model)
-    + refusals
-    + thrown_away(model)
-    + unlocked_additions(model)
-}
-
-fn holdings(model: Model) -> List<Finding> {
-  var findings = List<Finding>()
-  for lock in [Lock(0), Lock(1)] {
-    for id, thread in model.threads {
-      if thread.locks.has(lock) { findings.push(:lock_held(Thread(id), lock)) }
-    }
-  }
-
-  for id, thread in model.threads {
-    for pool in [Pool(0), Pool(1)] {
-      count = thread.units.count(unit => unit == pool)
-      if count > 0 { findings.push(:units_held(Thread(id), pool, count)) }
-    }
-  }
-
-  findings
-}
-
-fn open_sections(model: Model) -> List<Finding> {
-  var findings = List<Finding>()
-  for id, thread in model.threads {
-    if thread.steps.is_empty() and thread.outcome is not none and thread.sections != 0 {
-      findings.push(:sections_open(Thread(id), thread.sections))
-    }
-  }
-
-  findings
-}
-
-fn sleepers(model: Model) -> List<Finding> {
-  var findings = List<Finding>()
-  for id, thread in model.threads {
-    if thread.is_finished or is_idle(model, id) { continue }
-    status = model.status(id)
-    if status is :waiting(_)
-        and thread.inside is some(:wait_for(condition, pool))
-        and model.units[Int(pool)] != 0 {
-      findings.push(:missed_wakeup(Thread(id), condition, pool))
-    } else {
-      findings.push(:stuck(Thread(id), status))
-    }
-  }
-
-  findings
-}
-
-fn is_idle(model: Model, id: Int) -> Bool {
-  thread = model.threads[id]
-  model.status(id) is :acquiring(_) | :waiting(_)
-    and thread.inside is some(:acquire(pool) | :wait_for(_, pool))
-    and model.inboxes.has(pool)
-    and model.units[Int(pool)] == 0
-    and not thread.is_asked
-}
-
-fn thrown_away(model: Model) -> List<Finding> {
-  var findings = List<Finding>()
-  for id, thread in model.threads {
-    for pool in [Pool(0), Pool(1)] {
-      count = thread.thrown_away.count(unit => unit == pool)
-      if count > 0 { findings.push(:units_thrown_away(Thread(id), pool, count)) }
-    }
-  }
-
-  findings
-}
-
-fn unlocked_additions(model: Model) -> List<Finding> {
-  var findings = List<Finding>()
-  for id, thread in model.threads {
-    for (pool, lock) in thread.unlocked.sorted() {
-      findings.push(:unlocked_addition(Thread(id), pool, lock))
-    }
-  }
-
-  findings
+  expect machine.run_and_audit() == model.audit(refusals)
 }
