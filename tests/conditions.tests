@@ -1,25 +1,16 @@
-import orderly { Condition, Lock, Machine, Script, Step, Thread }
+import orderly { Machine, Step, Thread }
 import ./support/helpers { cleanups, effects, run_alone }
+import ./support/office { ann, bo, cy, door, office, ready }
 
-const door = Lock(0)
-const bell = Condition(0)
-const ann = Thread(0)
-const bo = Thread(1)
-const cy = Thread(2)
 const ringer = Thread(3)
 
-const waiter: [Step] = [:lock(door), :push_cleanup(:unlock(door)), :wait(bell), :pop_cleanup]
+const waiter: [Step] = [:lock(door), :push_cleanup(:unlock(door)), :wait(ready), :pop_cleanup]
 
 fn waiting_room(ringer_steps: [Step], ann_steps: [Step] = waiter) -> Machine {
-  var script = Script()
-  _ = script.add_condition("bell", script.add_lock("door"))
-  _ = script.add_thread("ann", ann_steps)
-  for name in ["bo", "cy"] { _ = script.add_thread(name, waiter) }
-  _ = script.add_thread("ringer", ringer_steps)
-  Machine(script)
+  Machine(office([("ann", ann_steps), ("bo", waiter), ("cy", waiter), ("ringer", ringer_steps)]))
 }
 
-// Ann, Bo and Cy are waiting for the bell, in that order, and the ringer hasn't started.
+// Ann, Bo and Cy are waiting on `ready`, in that order, and the ringer hasn't started.
 fn three_asleep(ringer_steps: [Step], ann_steps: [Step] = waiter) -> Machine {
   var machine = waiting_room(ringer_steps, ann_steps)
   for thread in [ann, bo, cy] { run_alone(edit machine, thread) }
@@ -27,10 +18,10 @@ fn three_asleep(ringer_steps: [Step], ann_steps: [Step] = waiter) -> Machine {
 }
 
 test "a signal wakes only the longest waiter" {
-  var machine = three_asleep([:signal(bell)])
+  var machine = three_asleep([:signal(ready)])
   machine.run()
   expect [ann, bo, cy].map(thread => machine.status(thread))
-    == [:finished, :waiting(bell), :waiting(bell)]
+    == [:finished, :waiting(ready), :waiting(ready)]
 }
 
 test "a canceled waiter regains its lock before its cleanup" {
@@ -55,7 +46,7 @@ test "a thread that reaches a wait with a request pending keeps its lock" {
 }
 
 test "a signal skips a waiter that was canceled before it" {
-  var machine = three_asleep([:signal(bell)])
+  var machine = three_asleep([:signal(ready)])
   machine.cancel(ann)
   machine.step(ringer)
   machine.run()
@@ -63,12 +54,12 @@ test "a signal skips a waiter that was canceled before it" {
 }
 
 test "a signal passes down the queue as its holders are canceled" {
-  var machine = three_asleep([:signal(bell)])
+  var machine = three_asleep([:signal(ready)])
   machine.step(ringer)
-  expect machine.status(ann) == :woken(bell, :signal)
+  expect machine.status(ann) == :woken(ready, :signal)
   expect machine.cancel(ann) == :passed_wakeup(bo)
   expect machine.cancel(ann) == :too_late
-  expect machine.status(bo) == :relocking(bell, :signal)
+  expect machine.status(bo) == :relocking(ready, :signal)
   expect machine.cancel(bo) == :passed_wakeup(cy)
   machine.run()
   expect [ann, bo, cy].map(thread => machine.outcome(thread)) == [:canceled, :canceled, :completed]
@@ -76,20 +67,20 @@ test "a signal passes down the queue as its holders are canceled" {
 }
 
 test "a broadcast isn't passed on to a thread that began to wait after it" {
-  var machine = waiting_room([:broadcast(bell)])
+  var machine = waiting_room([:broadcast(ready)])
   run_alone(edit machine, ann)
   machine.step(bo)
   machine.step(ringer)
   run_alone(edit machine, bo)
   expect machine.cancel(ann) == :interrupted
-  expect machine.status(bo) == :waiting(bell)
+  expect machine.status(bo) == :waiting(ready)
 }
 
 test "a protected waiter sleeps through a request, and uses its wakeup" {
-  var machine = three_asleep([:signal(bell)], [Step.protect] + waiter + [:unprotect, :test_cancel])
+  var machine = three_asleep([:signal(ready)], [Step.protect] + waiter + [:unprotect, :test_cancel])
   expect machine.cancel(ann) == :pending
-  expect machine.status(ann) == :waiting(bell)
+  expect machine.status(ann) == :waiting(ready)
   machine.step(ringer)
   expect effects(run_alone(edit machine, ann)) == [:done, :done, :done, :canceled, :done]
-  expect machine.status(bo) == :waiting(bell)
+  expect machine.status(bo) == :waiting(ready)
 }

@@ -1,9 +1,5 @@
-import orderly { Finding, Machine, Narrator, Script }
-
-fn audit(script: Script) -> List<Finding> {
-  var machine = Machine(script)
-  machine.run_and_audit()
-}
+import orderly { Script }
+import ./support/helpers { audit, told_audit }
 
 test "a tidy thread leaves nothing to find" {
   var script = Script()
@@ -68,7 +64,7 @@ test "open sections are listed between holdings and sleepers, even if a cleanup 
   worker = script.add_thread("worker", [:acquire(jobs)])
   helper = script.add_thread("helper", [:unlock(door), :protect, :protect, :lock(door)])
   script.add_steps(helper, [:acquire(buffers), :push_cleanup(:join(worker))])
-  expect audit(script).map(finding => Narrator(script).finding(finding)) == [
+  expect told_audit(script) == [
     "helper still holds door",
     "helper still holds 1 of buffers",
     "helper left 2 protected sections open",

@@ -1,12 +1,12 @@
 import orderly { Machine, Rehearsal, Schedule, Script, Step, Thread }
 import random
+import ./support/helpers { headings, told_audit, told_survey }
 import ./support/office {
-  audit, buffers, door, first_threads, gate, headings, letters, office, reader, ready, sendings,
-  taker, told, with_inbox,
+  ann, buffers, door, first_threads, gate, letters, office, reader, ready, sendings, taker,
+  with_inbox,
 }
 import ./support/samples { markings, sample, thread_count }
 
-const ann = Thread(0)
 const protected_taker: List<Step> = [Step.protect] + taker + [Step.unprotect]
 
 test "three readers with two letters are clean, but only if their pool is an inbox" {
@@ -17,7 +17,7 @@ test "three readers with two letters are clean, but only if their pool is an inb
     ("cy", reader),
     ("sender", sender),
   ]
-  expect told(with_inbox(threads), first_threads(3)) == "Every schedule: clean"
+  expect told_survey(with_inbox(threads), first_threads(3)) == "Every schedule: clean"
   expect headings(office(threads, buffer_count: 0), first_threads(3)) == [
     "With no request: ann is stuck waiting on ready",
     "With no request: bo is stuck waiting on ready",
@@ -30,12 +30,12 @@ test "a reader whose sender was canceled is idle" {
   script = with_inbox([("ann", reader + reader), ("sender", sending + sending)])
   sender = Thread(1)
   expect Rehearsal(script, sender).is_clean()
-  expect told(script, [sender]) == "Every schedule: clean"
+  expect told_survey(script, [sender]) == "Every schedule: clean"
 }
 
 test "an idle thread keeps its status, and one that waits for an unmarked pool is stuck" {
   script = with_inbox([("ann", taker), ("bo", [:acquire(buffers)])])
-  expect audit(script) == ["bo is stuck waiting to acquire buffers"]
+  expect told_audit(script) == ["bo is stuck waiting to acquire buffers"]
   var machine = Machine(script)
   _ = machine.run_and_audit()
   expect machine.status(ann) == :acquiring(letters)
@@ -50,14 +50,14 @@ test "a reader that sleeps beside a letter in its inbox has missed a wakeup" {
 
 test "a thread that sleeps on after the caller's request is stuck" {
   script = with_inbox([("ann", protected_taker), ("bo", taker), ("sender", [:produce(letters)])])
-  expect told(script, []) == "Every schedule: clean"
+  expect told_survey(script, []) == "Every schedule: clean"
   expect headings(script, [ann]) == ["With 1 request: ann is stuck waiting to acquire letters"]
 }
 
 test "a thread that sleeps on after the script's request is stuck" {
-  expect audit(with_inbox([("ann", protected_taker), ("boss", [:cancel(ann)])]))
+  expect told_audit(with_inbox([("ann", protected_taker), ("boss", [:cancel(ann)])]))
     == ["ann is stuck waiting to acquire letters"]
-  expect audit(with_inbox([("ann", [Step.protect, :cancel(ann)] + reader)]))
+  expect told_audit(with_inbox([("ann", [Step.protect, :cancel(ann)] + reader)]))
     == ["ann is stuck waiting on ready"]
 }
 
@@ -68,11 +68,11 @@ test "a plain wait is stuck, and so is a join of an idle thread" {
     ("boss", [:join(ann)]),
   ])
 
-  expect audit(script) == ["bo is stuck waiting on ready", "boss is stuck waiting to join ann"]
+  expect told_audit(script) == ["bo is stuck waiting on ready", "boss is stuck waiting to join ann"]
 }
 
 test "a reader that can't regain its lock is stuck" {
-  expect audit(with_inbox([("ann", reader), ("sender", [:lock(door), :signal(ready)])])) == [
+  expect told_audit(with_inbox([("ann", reader), ("sender", [:lock(door), :signal(ready)])])) == [
     "sender still holds door",
     "ann is stuck waiting to regain door after a signal, in its wait on ready",
   ]
@@ -85,12 +85,12 @@ test "an inbox may start with units" {
   var machine = Machine(script)
   expect machine.run_and_audit() == []
   expect workers.map(worker => machine.status(worker)) == [:finished, :finished, :acquiring(jobs)]
-  expect told(script, workers) == "Every schedule: clean"
+  expect told_survey(script, workers) == "Every schedule: clean"
 }
 
 test "an idle thread's locks, units and refusals are still listed" {
   steps: List<Step> = [:unlock(door), :lock(gate), :produce(buffers), :acquire(buffers)]
-  expect audit(with_inbox([("ann", steps + each(taker, reader))])) == [
+  expect told_audit(with_inbox([("ann", steps + each(taker, reader))])) == [
     "ann still holds gate",
     "ann still holds 1 of buffers",
     "ann: unlock(door), refused because it doesn't hold the lock",
@@ -102,7 +102,7 @@ test "a target that never gets work has no finding, but its steps are untried" {
   rehearsal = Rehearsal(script, ann)
   expect rehearsal.baseline == [] and rehearsal.trials.all(trial => trial.findings == [])
   expect rehearsal.untried_steps == [1, 2] and not rehearsal.is_clean()
-  expect told(script, [ann]) == "Not tried: steps 1 to 2 of ann"
+  expect told_survey(script, [ann]) == "Not tried: steps 1 to 2 of ann"
 }
 
 test "marking pools changes no turn, request or status" {

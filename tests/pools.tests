@@ -1,28 +1,15 @@
-import orderly { Condition, Lock, Machine, Pool, Script, Step, Thread }
+import orderly { Machine, Script, Step, Thread }
 import ./support/helpers { effects, run_alone }
+import ./support/office { ann, bo, door, letters, office, reader, ready }
 
-const mailbox = Lock(0)
-const has_mail = Condition(0)
-const letters = Pool(0)
-const ann = Thread(0)
-const bo = Thread(1)
 const sender = Thread(2)
 
-const reader: [Step] = [
-  :lock(mailbox),
-  :push_cleanup(:unlock(mailbox)),
-  :wait_for(has_mail, letters),
-  :acquire(letters),
-]
+// A reader that stops as soon as it holds its letter.
+const keeper: List<Step> = copy reader[..4]
 
 // Ann and Bo have gone as far as they can without a letter, and the sender hasn't started.
-fn two_readers(reader_steps: [Step], sender_steps: [Step]) -> Machine {
-  var script = Script()
-  _ = script.add_condition("has_mail", script.add_lock("mailbox"))
-  _ = script.add_pool("letters")
-  for name in ["ann", "bo"] { _ = script.add_thread(name, reader_steps) }
-  _ = script.add_thread("sender", sender_steps)
-  var machine = Machine(script)
+fn two_readers(steps: [Step], sender_steps: [Step]) -> Machine {
+  var machine = Machine(office([("ann", steps), ("bo", steps), ("sender", sender_steps)]))
   for thread in [ann, bo] { run_alone(edit machine, thread) }
   machine
 }
@@ -45,7 +32,7 @@ test "a unit that was set aside for a canceled thread goes to the next, or back 
 }
 
 test "a letter whose reader is canceled reaches the other reader" {
-  var machine = two_readers(reader, [:produce(letters), :signal(has_mail)])
+  var machine = two_readers(keeper, [:produce(letters), :signal(ready)])
   run_alone(edit machine, sender)
   expect machine.cancel(ann) == :passed_wakeup(bo)
   machine.run()
@@ -53,7 +40,7 @@ test "a letter whose reader is canceled reaches the other reader" {
 }
 
 test "a reader that has used its wakeup can't be canceled before it takes its letter" {
-  var machine = two_readers(reader, [:produce(letters), :signal(has_mail)])
+  var machine = two_readers(keeper, [:produce(letters), :signal(ready)])
   run_alone(edit machine, sender)
   machine.step(ann)
   expect machine.cancel(ann) == :pending
@@ -62,9 +49,9 @@ test "a reader that has used its wakeup can't be canceled before it takes its le
 }
 
 test "a reader that's woken for nothing waits again" {
-  var machine = two_readers(reader, [:produce(letters), :broadcast(has_mail)])
+  var machine = two_readers(keeper, [:produce(letters), :broadcast(ready)])
   machine.run()
-  expect machine.status(ann) == :finished and machine.status(bo) == :waiting(has_mail)
+  expect machine.status(ann) == :finished and machine.status(bo) == :waiting(ready)
 }
 
 test "a unit can be given up only once" {
@@ -76,22 +63,20 @@ test "a unit can be given up only once" {
 
 // Ann sleeps in `acquire` and Bo in `wait_for`. Whoever adds a letter or puts it back also signals.
 fn mixed_readers() -> Script {
-  var script = Script()
-  _ = script.add_condition("has_mail", script.add_lock("mailbox"))
-  _ = script.add_pool("letters")
-  putting_back: List<Step> = [:release(letters), :signal(has_mail)]
-  _ = script.add_thread("ann", [Step.acquire(letters)] + putting_back + [:test_cancel])
-  _ = script.add_thread("bo", reader + putting_back)
-  _ = script.add_thread("sender", [:produce(letters), :signal(has_mail)])
-  script
+  putting_back: List<Step> = [:release(letters), :signal(ready)]
+  office([
+    ("ann", [Step.acquire(letters)] + putting_back + [:test_cancel]),
+    ("bo", keeper + putting_back),
+    ("sender", [:produce(letters), :signal(ready)]),
+  ])
 }
 
 test "a reader that found its letter set aside for a canceled thread still gets it" {
   var machine = Machine(mixed_readers())
   for thread in [ann, bo, sender, bo] { run_alone(edit machine, thread) }
-  expect machine.status(ann) == :granted(letters) and machine.status(bo) == :waiting(has_mail)
+  expect machine.status(ann) == :granted(letters) and machine.status(bo) == :waiting(ready)
   expect machine.cancel(ann) == :pending
   expect machine.run_and_audit()
-    == [:unlocked_addition(ann, letters, mailbox), :unlocked_addition(sender, letters, mailbox)]
+    == [:unlocked_addition(ann, letters, door), :unlocked_addition(sender, letters, door)]
   expect machine.outcome(ann) == :canceled and machine.outcome(bo) == :completed
 }

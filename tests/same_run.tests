@@ -1,10 +1,11 @@
 import orderly { Example, Narrator, Survey, Thread }
 import random
-import ./support/office { buffers, checked_survey, door, told, with_inbox }
+import ./support/helpers { checked_survey, told_survey }
+import ./support/office { buffers, door, with_inbox }
 import ./support/samples { sample }
 
 test "a run is told once, and a later finding refers to it" {
-  expect told(with_inbox([("ann", [:lock(door), :acquire(buffers)])]), []) == """
+  expect told_survey(with_inbox([("ann", [:lock(door), :acquire(buffers)])]), []) == """
     With no request: ann still holds door
       ann: lock(door)
       ann: acquire(buffers), sleeps

@@ -1,5 +1,6 @@
 import orderly { Event, Machine, Script, Step, Thread }
 import random
+import ./support/office { office, reader, sendings, taker }
 import ./support/samples { sample, thread_count }
 
 test "a seed repeats its run, and seeds reach every interleaving" {
@@ -55,29 +56,12 @@ test "round robin runs the thread that has been ready longest, whoever is cancel
 
 test "however careful readers are canceled, no lock is stranded and no letter is swallowed" {
   for seed in 0..2000 {
-    var rng = random.new(seed), script = Script()
-    mailbox = script.add_lock("mailbox")
-    has_mail = script.add_condition("has_mail", mailbox)
-    letters = script.add_pool("letters")
-    var reading: List<Step> = [:acquire(letters), :consume(letters)]
-    if rng.chance(0.7) {
-      waiting: List<Step> = [
-        :lock(mailbox),
-        :push_cleanup(:unlock(mailbox)),
-        :wait_for(has_mail, letters),
-      ]
-      reading = waiting + reading
-    }
+    var rng = random.new(seed), script = office([])
 
-    readers = List.filled_by(4, _ => script.add_thread("reader", reading))
-    for _ in 0..2 {
-      _ = script.add_thread("sender", [
-        :lock(mailbox),
-        :produce(letters),
-        :signal(has_mail),
-        :unlock(mailbox),
-      ])
-    }
+    // Most scripts wait for the letter as a reader does, and keep the lock until they finish.
+    steps = if rng.chance(0.7) { reader[..3] + taker } else { taker }
+    readers = List.filled_by(4, _ => script.add_thread("reader", steps))
+    for _ in 0..2 { _ = script.add_thread("sender", sendings(1)) }
 
     var machine = Machine(script, :seeded(seed))
     for _ in 0..2 {
@@ -87,6 +71,6 @@ test "however careful readers are canceled, no lock is stranded and no letter is
 
     // At least two readers are left for the two letters. Any others go on waiting.
     expect machine.run_and_audit().all(finding => finding is :stuck(_, :waiting(_) | :acquiring(_)))
-    expect readers.count(reader => machine.outcome(reader) == :completed) == 2
+    expect readers.count(thread => machine.outcome(thread) == :completed) == 2
   }
 }

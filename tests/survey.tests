@@ -1,9 +1,8 @@
-import orderly { Finding, Script, Step, Survey, Thread, Untried }
+import orderly { Finding, Script, Step, Survey, Untried }
+import ./support/helpers { checked_survey }
 import ./support/office {
-  boss, buffers, checked_survey, door, gate, letters, office, ready, worker,
+  alone, ann, bo, buffers, cy, door, gate, letters, office, ready, with_boss,
 }
-
-const other = Thread(1)
 
 // Each finding, after the number of requests in its example.
 fn found(survey: Survey) -> List<(Size, Finding)> {
@@ -11,49 +10,49 @@ fn found(survey: Survey) -> List<(Size, Finding)> {
 }
 
 test "a run may end with its request unmade, or have it while every thread sleeps" {
-  script = office([("worker", [:lock(door), :wait(ready), :unlock(door)])])
-  expect found(checked_survey(script, [worker]))
-    == [(0, :stuck(worker, :waiting(ready))), (1, :lock_held(worker, door))]
-  expect found(checked_survey(script, [])) == [(0, :stuck(worker, :waiting(ready)))]
+  script = alone([:lock(door), :wait(ready), :unlock(door)])
+  expect found(checked_survey(script, [ann]))
+    == [(0, :stuck(ann, :waiting(ready))), (1, :lock_held(ann, door))]
+  expect found(checked_survey(script, [])) == [(0, :stuck(ann, :waiting(ready)))]
 }
 
 test "the script's own cancel isn't a request" {
   steps: List<Step> = [:work(1), :test_cancel, :lock(door), :test_cancel, :unlock(door)]
-  survey = checked_survey(office([("worker", steps), ("boss", boss)]), [worker])
-  expect found(survey) == [(0, :lock_held(worker, door))] and not survey.is_clean()
+  survey = checked_survey(with_boss(steps), [ann])
+  expect found(survey) == [(0, :lock_held(ann, door))] and not survey.is_clean()
 }
 
 test "a refusal that takes a request is found" {
   steps: List<Step> = [:push_cleanup(:unlock(door)), :test_cancel, :lock(door), :pop_cleanup]
-  expect found(checked_survey(office([("worker", steps)]), [worker]))
-    == [(1, :refused(worker, :cleanup(:unlock(door)), :lock_not_held))]
+  expect found(checked_survey(alone(steps), [ann]))
+    == [(1, :refused(ann, :cleanup(:unlock(door)), :lock_not_held))]
 }
 
 test "a finding is given once, however often a run repeats it" {
-  script = office([("worker", [:unlock(door), :unlock(door)])])
-  expect found(checked_survey(script, [worker, worker]))
-    == [(0, :refused(worker, :step(:unlock(door)), :lock_not_held))]
+  script = alone([:unlock(door), :unlock(door)])
+  expect found(checked_survey(script, [ann, ann]))
+    == [(0, :refused(ann, :step(:unlock(door)), :lock_not_held))]
 }
 
 test "findings go by their requests, then by kind, and then by thread" {
   script = office([
-    ("worker", [:unprotect, :lock(gate), :acquire(buffers), :test_cancel, :release(buffers)]),
-    ("other", [:lock(door), :protect]),
-    ("idler", [:acquire(letters)]),
+    ("ann", [:unprotect, :lock(gate), :acquire(buffers), :test_cancel, :release(buffers)]),
+    ("bo", [:lock(door), :protect]),
+    ("cy", [:acquire(letters)]),
   ])
 
-  expect found(checked_survey(script, [worker])) == [
-    (0, :lock_held(worker, gate)),
-    (0, :lock_held(other, door)),
-    (0, :sections_open(other, 1)),
-    (0, :stuck(Thread(2), :acquiring(letters))),
-    (0, :refused(worker, :step(:unprotect), :no_open_section)),
-    (1, :units_held(worker, buffers, 1)),
+  expect found(checked_survey(script, [ann])) == [
+    (0, :lock_held(ann, gate)),
+    (0, :lock_held(bo, door)),
+    (0, :sections_open(bo, 1)),
+    (0, :stuck(cy, :acquiring(letters))),
+    (0, :refused(ann, :step(:unprotect), :no_open_section)),
+    (1, :units_held(ann, buffers, 1)),
   ]
 }
 
 test "a survey finishes if it needs just its limit, and one that stops isn't clean" {
-  script = office([("worker", [:lock(door), :unlock(door)])])
+  script = alone([:lock(door), :unlock(door)])
   expect Survey(script, [], 3).is_clean()
   limit = each(0..3)
   stopped = Survey(script, [], limit)
@@ -62,46 +61,46 @@ test "a survey finishes if it needs just its limit, and one that stops isn't cle
 
 test "a step is tried if any run has a request after it" {
   steps: List<Step> = [:work(1), :test_cancel, :lock(door), :test_cancel, :unlock(door)]
-  expect Survey(office([("worker", steps), ("boss", boss)]), [worker]).untried == []
+  expect Survey(with_boss(steps), [ann]).untried == []
 }
 
 test "a request inside a step's wait doesn't make that step tried" {
-  survey = Survey(office([("worker", [:acquire(letters)]), ("boss", boss)]), [worker])
-  expect survey.untried == [Untried { target: worker, steps: [1] }]
+  survey = Survey(with_boss([:acquire(letters)]), [ann])
+  expect survey.untried == [Untried { target: ann, steps: [1] }]
   expect survey.examples.is_empty() and survey.is_finished and not survey.is_clean()
 }
 
 test "the step that a target is always stuck in is untried, and so are the later ones" {
-  script = office([("worker", [:work(1), :acquire(letters), :work(3)])])
-  expect Survey(script, [worker]).untried == [Untried { target: worker, steps: [2, 3] }]
+  script = alone([:work(1), :acquire(letters), :work(3)])
+  expect Survey(script, [ann]).untried == [Untried { target: ann, steps: [2, 3] }]
 }
 
 test "a step is tried if it takes a request to another target to get there" {
-  script = office([("worker", [:join(other)]), ("other", [:acquire(letters)])])
-  expect Survey(script, [worker]).untried == [Untried { target: worker, steps: [1] }]
-  expect Survey(script, [worker, other]).untried == [Untried { target: other, steps: [1] }]
+  script = office([("ann", [:join(bo)]), ("bo", [:acquire(letters)])])
+  expect Survey(script, [ann]).untried == [Untried { target: ann, steps: [1] }]
+  expect Survey(script, [ann, bo]).untried == [Untried { target: bo, steps: [1] }]
 }
 
 test "untried steps go by the script's order, and an unfinished survey has none" {
-  script = office([("worker", [:acquire(letters)]), ("other", [:acquire(letters), :work(2)])])
-  survey = Survey(script, [other, worker, other])
+  script = office([("ann", [:acquire(letters)]), ("bo", [:acquire(letters), :work(2)])])
+  survey = Survey(script, [bo, ann, bo])
   expect survey.untried
-    == [Untried { target: worker, steps: [1] }, Untried { target: other, steps: [1, 2] }]
-  expect Survey(script, [other, worker], survey.moves_tried - 1).untried == []
+    == [Untried { target: ann, steps: [1] }, Untried { target: bo, steps: [1, 2] }]
+  expect Survey(script, [bo, ann], survey.moves_tried - 1).untried == []
 }
 
 test "steps that no other thread can see don't multiply the moves" {
   pushes = List.filled(6, Step.push_cleanup(:work(1)))
   script = office([("a", pushes), ("b", pushes), ("c", pushes), ("d", pushes)])
-  expect Survey(script, [worker], 100_000).is_clean()
+  expect Survey(script, [ann], 100_000).is_clean()
 }
 
 test "a long run is wound back without replaying all of it for each request" {
   var steps = List.filled(40_000, Step.test_cancel)
   steps[20] = :lock(door)
   steps[22] = :unlock(door)
-  survey = checked_survey(office([("worker", steps)]), [worker])
-  expect found(survey) == [(1, :lock_held(worker, door))]
+  survey = checked_survey(alone(steps), [ann])
+  expect found(survey) == [(1, :lock_held(ann, door))]
   expect survey.is_finished and survey.untried.is_empty()
 }
 
@@ -111,17 +110,17 @@ test "runs that differ only in which cleanup is waiting are told apart" {
     steps.append([:push_cleanup(:lock(lock)), :test_cancel, :dismiss_cleanup])
   }
 
-  expect Set.of(found(checked_survey(office([("worker", steps)]), [worker])))
-    == Set.of([(1, :lock_held(worker, door)), (1, :lock_held(worker, gate))])
+  expect Set.of(found(checked_survey(alone(steps), [ann])))
+    == Set.of([(1, :lock_held(ann, door)), (1, :lock_held(ann, gate))])
 }
 
 test "runs that differ only in a request of the script's are told apart" {
   script = office([
-    ("worker", [:protect, :join(other), :unprotect, :test_cancel, :lock(door)]),
-    ("other", [:test_cancel, :cancel(worker)]),
+    ("ann", [:protect, :join(bo), :unprotect, :test_cancel, :lock(door)]),
+    ("bo", [:test_cancel, :cancel(ann)]),
   ])
 
-  expect found(checked_survey(script, [other])) == [(1, :lock_held(worker, door))]
+  expect found(checked_survey(script, [bo])) == [(1, :lock_held(ann, door))]
 }
 
 test "a script with no threads is clean, without a move" {

@@ -1,7 +1,7 @@
 import orderly { Finding, Pool, Script, Survey, Thread }
 import random
+import ./support/helpers { checked_survey }
 import ./support/model { Model }
-import ./support/office { checked_survey }
 import ./support/plain_survey { plain_survey }
 import ./support/samples { jumpy_sample, markings, sample, trading_sample }
 

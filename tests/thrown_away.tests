@@ -1,9 +1,6 @@
-import orderly { Narrator, Rehearsal, Script, Step, Thread }
-import ./support/office {
-  audit, buffers, door, gate, headings, letters, office, taker, told, with_inbox,
-}
-
-const ann = Thread(0)
+import orderly { Narrator, Rehearsal, Script, Step }
+import ./support/helpers { headings, told_audit, told_survey }
+import ./support/office { ann, bo, buffers, door, letters, office, taker, with_inbox }
 
 fn careless_mail() -> Script {
   careless: List<Step> = [
@@ -18,7 +15,7 @@ fn careless_mail() -> Script {
 }
 
 test "a survey finds the letter that a canceled thread's cleanup uses up" {
-  expect told(careless_mail(), []) == "Every schedule: clean"
+  expect told_survey(careless_mail(), []) == "Every schedule: clean"
   expect headings(careless_mail(), [ann]) == ["With 1 request: ann threw away 1 of letters"]
 }
 
@@ -44,9 +41,9 @@ test "cleanups and destructors are counted together, and only if their thread wa
   job = script.add_local("job", destructor: :consume(buffers))
   script.add_steps(ann, [:push_cleanup(:consume(buffers)), :set_local(job, 1)])
   script.add_steps(ann, [:lock(door), :test_cancel])
-  expect audit(script) == ["ann still holds door"]
+  expect told_audit(script) == ["ann still holds door"]
   _ = script.add_thread("boss", [:cancel(ann)])
-  expect audit(script) == ["ann still holds door", "ann threw away 2 of buffers"]
+  expect told_audit(script) == ["ann still holds door", "ann threw away 2 of buffers"]
 }
 
 test "a consume is proper use while a request is only waiting" {
@@ -57,15 +54,16 @@ test "a consume is proper use while a request is only waiting" {
     [cleanup],
   ]
 
-  expect audit(office([("ann", [Step.cancel(ann), :acquire(buffers)] + each(endings))])) == []
+  expect told_audit(office([("ann", [Step.cancel(ann), :acquire(buffers)] + each(endings))])) == []
 }
 
 test "a consume that's refused throws nothing away, and refusals are listed first" {
   steps: List<Step> = [:acquire(buffers), :cancel(ann), :test_cancel]
-  expect audit(office([("ann", List.filled(2, Step.push_cleanup(:consume(buffers))) + steps)])) == [
-    "ann: cleanup consume(buffers), refused because it holds none",
-    "ann threw away 1 of buffers",
-  ]
+  expect told_audit(office([("ann", List.filled(2, Step.push_cleanup(:consume(buffers))) + steps)]))
+    == [
+      "ann: cleanup consume(buffers), refused because it holds none",
+      "ann threw away 1 of buffers",
+    ]
 }
 
 test "units that were thrown away go by thread and then by pool, whichever went first" {
@@ -74,7 +72,6 @@ test "units that were thrown away go by thread and then by pool, whichever went 
     waste.append([:produce(pool), :acquire(pool), :push_cleanup(:consume(pool))])
   }
 
-  bo = Thread(1)
   script = office([
     ("ann", waste + [:join(bo), :cancel(ann), :test_cancel]),
     ("bo", waste + [:cancel(bo), :test_cancel]),
@@ -87,7 +84,7 @@ test "units that were thrown away go by thread and then by pool, whichever went 
     "bo threw away 1 of letters",
   ]
 
-  expect audit(script) == lines.map(line => copy line)
+  expect told_audit(script) == lines.map(line => copy line)
   expect headings(script, []) == lines.map(line => "With no request: {line}")
 }
 

@@ -1,11 +1,9 @@
 import orderly { Machine, Narrator, Rehearsal, Step, Thread }
-import ./support/helpers { run_alone }
+import ./support/helpers { headings, run_alone, told_audit }
 import ./support/office {
-  audit, buffers, door, gate, headings, letters, office, reader, ready, sendings, taker, told,
-  with_inbox,
+  ann, bo, buffers, cy, door, gate, letters, office, reader, ready, sendings, taker, with_inbox,
 }
 
-const ann = Thread(0)
 const sender = Thread(1)
 
 fn survey_sender(steps: [Step]) -> List<Text> {
@@ -67,20 +65,22 @@ test "a wait_for counts though it's never reached, but only for its own pool" {
     ("sender", [:produce(letters), :produce(buffers), :produce(letters)]),
   ])
 
+  expect told_audit(script) == ["sender added to letters without holding door"]
   var machine = Machine(script)
-  expect machine.run_and_audit().map(finding => Narrator(script).finding(finding))
-    == ["sender added to letters without holding door"]
+  machine.run()
   expect machine.available(letters) == 2
 }
 
 test "another lock won't do, and nor will another thread's hold on the right one" {
   sending: List<Step> = [:join(ann), :lock(gate), :produce(letters), :unlock(gate)]
-  expect audit(with_inbox([("ann", [Step.lock(door)] + quitter + reader), ("sender", sending)]))
-    == ["ann still holds door", "sender added to letters without holding door"]
+  expect told_audit(with_inbox([
+    ("ann", [Step.lock(door)] + quitter + reader),
+    ("sender", sending),
+  ])) == ["ann still holds door", "sender added to letters without holding door"]
 }
 
 test "a release that's refused adds nothing" {
-  expect audit(with_inbox([("ann", reader), ("sender", [:release(letters)])]))
+  expect told_audit(with_inbox([("ann", reader), ("sender", [:release(letters)])]))
     == ["sender: release(letters), refused because it holds none"]
 }
 
@@ -93,8 +93,8 @@ test "a unit that a request passes on doesn't count" {
     ("boss", sendings(1) + [:cancel(ann)]),
   ]))
 
-  for thread in [ann, Thread(1), Thread(2), boss] { run_alone(edit machine, thread) }
-  expect machine.status(Thread(1)) == :granted(letters) and machine.run_and_audit() == []
+  for thread in [ann, bo, cy, boss] { run_alone(edit machine, thread) }
+  expect machine.status(bo) == :granted(letters) and machine.run_and_audit() == []
 }
 
 test "unlocked additions come last, by thread, then pool, then lock" {
@@ -118,6 +118,6 @@ test "unlocked additions come last, by thread, then pool, then lock" {
     "sender added to letters without holding gate",
   ]
 
-  expect audit(script) == lines
+  expect told_audit(script) == lines
   expect headings(script, []) == lines.map(line => "With no request: {line}")
 }
