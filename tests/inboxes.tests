@@ -2,8 +2,8 @@ import orderly { Machine, Rehearsal, Schedule, Script, Step, Thread }
 import random
 import ./support/helpers { headings, told_audit, told_survey }
 import ./support/office {
-  ann, buffers, door, first_threads, gate, letters, office, reader, ready, sendings, taker,
-  with_inbox,
+  ann, buffers, careless_waiter, door, first_threads, gate, letters, office, reader, ready,
+  sendings, taker, with_inbox,
 }
 import ./support/samples { markings, sample, thread_count }
 
@@ -62,11 +62,7 @@ test "a thread that sleeps on after the script's request is stuck" {
 }
 
 test "a plain wait is stuck, and so is a join of an idle thread" {
-  script = with_inbox([
-    ("ann", reader),
-    ("bo", [:lock(door), :wait(ready), :unlock(door)]),
-    ("boss", [:join(ann)]),
-  ])
+  script = with_inbox([("ann", reader), ("bo", careless_waiter), ("boss", [:join(ann)])])
 
   expect told_audit(script) == ["bo is stuck waiting on ready", "boss is stuck waiting to join ann"]
 }

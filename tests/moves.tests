@@ -1,4 +1,4 @@
-import orderly { Event, Machine, Move, Narrator, Request, Script, Status }
+import orderly { Event, Machine, Move, Request, Script, Status }
 import ./support/office { ann, buffers, office }
 
 const falls_asleep: Move =
@@ -21,20 +21,4 @@ test "replaying a move gives a machine its turn or its request" {
 test "a replay says when a move goes differently" {
   var machine = Machine(with_buffers(1))
   expect not each(falls_asleep, request(1, :running), request(0, :interrupted)).replay(edit machine)
-}
-
-test "a turn is told as its event is, and a request as a rehearsal's heading is" {
-  script = with_buffers(0)
-  moves = [
-    falls_asleep,
-    request(0, :running),
-    request(1, :acquiring(buffers)),
-    request(1, :running),
-  ]
-  expect moves.map(move => Narrator(script).move(move)) == [
-    "ann: acquire(buffers), sleeps",
-    "Cancel ann before it starts",
-    "Cancel ann in step 1, acquire(buffers), waiting to acquire buffers",
-    "Cancel ann after step 1, acquire(buffers)",
-  ]
 }

@@ -1,10 +1,10 @@
 // Rehearsals whose target may not get to the end of its steps.
 
 import orderly { Narrator, Rehearsal }
-import ./support/office { alone, ann, door, letters, with_boss }
+import ./support/office { alone, ann, careless_locker, door, letters, with_boss }
 
 test "the step in which the script cancels its target is untried, and so are the later ones" {
-  script = with_boss([:work(1), :test_cancel, :lock(door), :test_cancel, :unlock(door)])
+  script = with_boss(careless_locker)
   rehearsal = Rehearsal(script, ann)
   expect rehearsal.untried_steps == [2, 3, 4, 5] and not rehearsal.is_clean()
   expect Narrator(script).rehearsal(rehearsal) == """

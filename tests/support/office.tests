@@ -28,6 +28,26 @@ pub const reader: List<Step> = [
 // Waits for a letter in the pool's own queue.
 pub const taker: List<Step> = [:acquire(letters), :consume(letters)]
 
+// Waits with no cleanup, so a request in its wait strands the lock.
+pub const careless_waiter: List<Step> = [:lock(door), :wait(ready), :unlock(door)]
+
+// Has a cancellation point before it takes the lock, and another while it holds it.
+pub const careless_locker: List<Step> = [
+  :work(1),
+  :test_cancel,
+  :lock(door),
+  :test_cancel,
+  :unlock(door),
+]
+
+// Registers its unlock before it has the lock, so a request in between gets the cleanup refused.
+pub const hasty_locker: List<Step> = [
+  :push_cleanup(:unlock(door)),
+  :test_cancel,
+  :lock(door),
+  :pop_cleanup,
+]
+
 pub fn sendings(count: Size) -> List<Step> {
   sending: List<Step> = [:lock(door), :produce(letters), :signal(ready), :unlock(door)]
   List.filled(count, sending).join([])
