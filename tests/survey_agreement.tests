@@ -1,3 +1,5 @@
+// Compares surveys with a plain search of the model, on random scripts.
+
 import orderly { Finding, Pool, Script, Survey, Thread }
 import random
 import ./support/helpers { checked_survey }
