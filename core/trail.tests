@@ -41,15 +41,24 @@ fn Trail.outlook(self) -> Outlook {
   }
 }
 
-// Looks at each place on a number of random runs of a script. Its first two threads are targets.
-fn wander(seed: Int, look: fn(Trail)) {
+type ScriptKind = ordinary | jumpy | trading
+
+// Returns the kind and the seed of 5,000 random scripts. No two share a seed.
+fn scripts_to_try() -> List<(ScriptKind, Int)> {
+  var scripts = List<(ScriptKind, Int)>()
+  for seed in 0..4000 by 2 { scripts.append([(:ordinary, seed), (:jumpy, seed + 1)]) }
+  for seed in 4000..5000 { scripts.push((:trading, seed)) }
+  scripts
+}
+
+// Looks at each place on a number of random runs of a script. The first two of its three threads
+// are targets.
+fn wander(kind: ScriptKind, seed: Int, look: fn(Trail)) {
   var rng = random.new(seed)
-  (script, _) = if seed >= 4000 {
-    trading_sample(edit rng, 3, 2)
-  } else if seed % 2 == 0 {
-    sample(edit rng, 3, 5)
-  } else {
-    jumpy_sample(edit rng, 3, 6)
+  (script, _) = match kind {
+    :ordinary => sample(edit rng, 3, 5)
+    :jumpy => jumpy_sample(edit rng, 3, 6)
+    :trading => trading_sample(edit rng, 3, 2)
   }
 
   var trail = Trail(script, [Thread(0), Thread(1)])
@@ -67,9 +76,9 @@ fn wander(seed: Int, look: fn(Trail)) {
 
 test "places with the same snapshot have the same outlook" {
   set_time_limit(120s)
-  for seed in 0..5000 {
+  for (kind, seed) in scripts_to_try() {
     var outlooks = Map<List<Fact>, Outlook>()
-    wander(seed, trail => {
+    wander(kind, seed, trail => {
       outlook = trail.outlook()
       expect outlooks.get_or_insert(trail.snapshot(), outlook) == outlook
     })
@@ -78,8 +87,8 @@ test "places with the same snapshot have the same outlook" {
 
 test "a private turn and any other move can be made in either order" {
   set_time_limit(120s)
-  for seed in 0..5000 {
-    wander(seed, trail => {
+  for (kind, seed) in scripts_to_try() {
+    wander(kind, seed, trail => {
       private = trail.private_choice() else return
       for other in trail.choices().filter(choice => choice != private) {
         expect trail.after([private, other]) == trail.after([other, private])
@@ -89,8 +98,8 @@ test "a private turn and any other move can be made in either order" {
 }
 
 test "the choices are the ready threads, and the unasked targets that aren't unwinding" {
-  for seed in 0..5000 {
-    wander(seed, trail => {
+  for (kind, seed) in scripts_to_try() {
+    wander(kind, seed, trail => {
       asked = trail.moves.filter_map(move => if move is :request(request) {
         some(Int(request.target))
       } else {

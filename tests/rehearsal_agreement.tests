@@ -2,8 +2,8 @@
 
 import orderly { Machine, Pool, Rehearsal, Schedule, Script, Thread, Trial }
 import random
+import ./support/careful_scripts { Adding, borrower_count, careful_script }
 import ./support/samples { markings, sample, thread_count, trading_sample }
-import ./careful { borrower_count, careful_script, is_as_careful }
 
 // Starts a new machine for every turn, with no forks and no shortcuts.
 fn plain_trials(script: Script, target: Thread, schedule: Schedule) -> List<Trial> {
@@ -52,16 +52,29 @@ test "a rehearsal agrees too on scripts that trade units" {
   }
 }
 
-// Here a request that has to wait at one turn may be acted on at once at the next.
+// Rehearses a random careful script, and checks its trials. Here a request that has to wait at one
+// turn may be acted on at once at the next.
+fn rehearse_careful_script(seed: Int, adding: Adding) -> Rehearsal {
+  var rng = random.new(seed)
+  script = careful_script(edit rng, 1, adding)
+  target = Thread(seed % borrower_count)
+  rehearsal = Rehearsal(script, target, :seeded(seed))
+  expect rehearsal.trials == plain_trials(script, target, :seeded(seed))
+  expect rehearsal.untried_steps == []
+  rehearsal
+}
+
 test "a rehearsal agrees too where a pool is waited for in both ways" {
-  is_locked = each(true, false)
   for seed in 0..300 {
-    var rng = random.new(seed)
-    script = careful_script(edit rng, 1, is_locked)
-    target = Thread(seed % borrower_count)
-    rehearsal = Rehearsal(script, target, :seeded(seed))
-    expect rehearsal.trials == plain_trials(script, target, :seeded(seed))
-    expect is_as_careful(rehearsal.baseline, is_locked) and rehearsal.untried_steps == []
-    expect rehearsal.trials.all(trial => is_as_careful(trial.findings, is_locked))
+    rehearsal = rehearse_careful_script(seed, :with_locks)
+    expect rehearsal.baseline == [] and rehearsal.trials.all(trial => trial.findings == [])
+  }
+}
+
+test "it still agrees if units are added without the locks, and finds only that" {
+  for seed in 0..300 {
+    rehearsal = rehearse_careful_script(seed, :without_locks)
+    findings = rehearsal.baseline + rehearsal.trials.flat_map(trial => trial.findings)
+    expect findings.all(finding => finding is :unlocked_addition(_, _, _))
   }
 }
