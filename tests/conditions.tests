@@ -66,6 +66,15 @@ test "a signal passes down the queue as its holders are canceled" {
   expect machine.owner(door) is none
 }
 
+test "a signal is passed on even to a thread that began to wait after it" {
+  var machine = Machine(office([("ann", waiter), ("bo", waiter), ("sender", [:signal(ready)])]))
+  sender = Thread(2)
+  for thread in [ann, ann, ann, bo, sender, bo, bo] { machine.step(thread) }
+  expect machine.cancel(ann) == :passed_wakeup(bo)
+  expect machine.run_and_audit() == []
+  expect machine.outcome(ann) == :canceled and machine.outcome(bo) == :completed
+}
+
 test "a broadcast isn't passed on to a thread that began to wait after it" {
   var machine = waiting_room([:broadcast(ready)])
   run_alone(edit machine, ann)

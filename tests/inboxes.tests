@@ -2,7 +2,7 @@ import orderly { Machine, Rehearsal, Schedule, Script, Step, Thread }
 import random
 import ./support/helpers { headings, told_audit, told_survey }
 import ./support/office {
-  ann, buffers, careless_waiter, door, first_threads, gate, letters, office, reader, ready,
+  ann, bo, buffers, careless_waiter, door, first_threads, gate, letters, office, reader, ready,
   sendings, taker, with_inbox,
 }
 import ./support/samples { markings, sample, thread_count }
@@ -99,6 +99,15 @@ test "a target that never gets work has no finding, but its steps are untried" {
   expect rehearsal.baseline == [] and rehearsal.trials.all(trial => trial.findings == [])
   expect rehearsal.untried_steps == [1, 2] and not rehearsal.is_clean()
   expect told_survey(script, [ann]) == "Not tried: steps 1 to 2 of ann"
+}
+
+test "threads that wait at inboxes for each other are idle, which only a target's steps show" {
+  var script = office([("ann", taker), ("bo", [])], has_inbox: true)
+  replies = script.add_pool("replies", is_inbox: true)
+  script.add_steps(ann, [:produce(replies)])
+  script.add_steps(bo, [:acquire(replies), :consume(replies), :produce(letters)])
+  expect told_survey(script, []) == "Every schedule: clean"
+  expect told_survey(script, [ann]) == "Not tried: steps 1 to 3 of ann"
 }
 
 test "marking pools changes no turn, request or status" {

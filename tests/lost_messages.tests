@@ -1,6 +1,6 @@
-import orderly { Narrator, Rehearsal, Script, Step }
-import ./support/helpers { headings, told_audit, told_survey }
-import ./support/office { ann, bo, buffers, door, letters, office, taker, with_inbox }
+import orderly { Machine, Narrator, Rehearsal, Script, Step }
+import ./support/helpers { cleanups, headings, told_audit, told_survey }
+import ./support/office { alone, ann, bo, buffers, door, letters, office, taker, with_inbox }
 
 fn careless_mail() -> Script {
   careless: List<Step> = [
@@ -44,6 +44,34 @@ test "cleanups and destructors are counted together, and only if their thread wa
   expect told_audit(script) == ["ann still holds door"]
   _ = script.add_thread("boss", [:cancel(ann)])
   expect told_audit(script) == ["ann still holds door", "ann threw away 2 of buffers"]
+}
+
+test "a unit is thrown away even if a later cleanup is stuck" {
+  cleanups: List<Step> = [:push_cleanup(:lock(door)), :push_cleanup(:consume(buffers))]
+  script = office([
+    ("ann", [Step.acquire(buffers)] + cleanups + [:cancel(ann), :test_cancel]),
+    ("bo", [:lock(door)]),
+  ])
+
+  expect told_audit(script)
+    == ["bo still holds door", "ann is stuck waiting to lock door", "ann threw away 1 of buffers"]
+}
+
+test "what a copy of a machine throws away isn't lost to the original" {
+  var script = alone([:acquire(buffers)])
+  job = script.add_local("job", destructor: :consume(buffers))
+  script.add_steps(ann, [:set_local(job, 1), :test_cancel, :clear_local(job), :release(buffers)])
+  var original = Machine(script)
+  for _ in 0..2 { original.next() }
+
+  var fork = copy original
+  fork.cancel(ann)
+  expect fork.run_and_audit().map(finding => Narrator(script).finding(finding))
+    == ["ann threw away 1 of buffers"]
+  expect fork.available(buffers) == 0
+
+  expect original.local(ann, job) == 1
+  expect original.run_and_audit() == [] and original.available(buffers) == 1
 }
 
 test "a consume is proper use while a request is only waiting" {

@@ -162,6 +162,21 @@ test "a survey finishes if it needs just its limit, and one that stops isn't cle
   expect not stopped.is_finished and stopped.moves_tried == limit and not stopped.is_clean()
 }
 
+test "a survey that stops before a run's end doesn't list what that run has done so far" {
+  steps: List<Step> = [:produce(letters), :lock(door), :wait_for(ready, letters), :unlock(door)]
+  script = office([("ann", steps)], has_inbox: true)
+  expect told_survey(script, [], 4) == "Stopped at the limit of 4 moves"
+  expect Survey(script, [], 5).is_finished
+  expect told_survey(script, [], 5) == """
+    With no request: ann added to letters without holding door
+      ann: produce(letters)
+      ann: lock(door)
+      ann: wait_for(ready, letters)
+      ann: unlock(door)
+      ann: finish as completed
+    """
+}
+
 test "a script with no threads is clean, without a move" {
   expect Survey(Script(), [], 0).is_clean()
 }

@@ -1,5 +1,5 @@
 import orderly { Machine, Narrator, Rehearsal, Step, Thread }
-import ./support/helpers { headings, run_alone, told_audit }
+import ./support/helpers { cleanups, headings, run_alone, told_audit }
 import ./support/office {
   ann, bo, buffers, cy, door, gate, letters, office, reader, ready, sendings, taker, with_inbox,
 }
@@ -40,6 +40,21 @@ test "a cleanup that puts a letter back needs the lock too" {
   expect survey_putting_back(4) == ["Every schedule: clean"]
 }
 
+// The cleanups lead to a place that's also reached with no request and no finding.
+test "a survey finds an unlocked addition that leaves no other trace" {
+  cleanups: List<Step> = [
+    :push_cleanup(:signal(ready)),
+    :push_cleanup(:produce(letters)),
+    :test_cancel,
+    :dismiss_cleanup,
+    :dismiss_cleanup,
+  ]
+
+  script = office([("ann", reader), ("sender", cleanups + sendings(1))], has_inbox: true)
+  expect headings(script, [sender])
+    == ["With 1 request: sender added to letters without holding door"]
+}
+
 test "a rehearsal lists a destructor that adds without the lock" {
   var script = with_inbox([("ann", [])])
   job = script.add_local("job", destructor: :produce(letters))
@@ -69,6 +84,16 @@ test "a wait_for counts though it's never reached, but only for its own pool" {
   var machine = Machine(script)
   machine.run()
   expect machine.available(letters) == 2
+}
+
+test "a wait_for that's added to a script counts only in machines that start later" {
+  var script = office([("sender", [:produce(letters)])], has_inbox: true)
+  var earlier = Machine(script)
+  _ = script.add_thread("ann", reader)
+  var later = Machine(script)
+  expect earlier.run_and_audit() == []
+  expect later.run_and_audit().map(finding => Narrator(script).finding(finding))
+    == ["sender added to letters without holding door"]
 }
 
 test "another lock won't do, and nor will another thread's hold on the right one" {
