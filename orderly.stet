@@ -8,6 +8,7 @@
 pub module
 
 import ./core/events
+import ./core/findings
 import ./core/machine
 import ./core/moves
 import ./core/narrator
@@ -38,7 +39,7 @@ pub type Outcome = events.Outcome
 pub type Delivery = events.Delivery
 
 // Checking it.
-pub type Finding = machine.Finding
+pub type Finding = findings.Finding
 pub type Rehearsal = rehearsal.Rehearsal
 pub type Trial = rehearsal.Trial
 pub type Survey = survey.Survey

@@ -1,9 +1,9 @@
 // Runs a script's threads, one turn at a time.
 
+part machine/audit
 part machine/cancellation
 part machine/conditions
 part machine/effects
-part machine/findings
 part machine/history
 part machine/joins
 part machine/lemmas
@@ -17,6 +17,7 @@ part machine/snapshots
 import random
 import ./board { Board, Queue }
 import ./events { Action, Delivery, Effect, Event, Misuse, Outcome, Status, Wakeup }
+import ./findings { Finding }
 import ./ledger { Ledger }
 import ./lifecycle { Lifecycle }
 import ./locals { Locals }

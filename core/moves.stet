@@ -1,7 +1,8 @@
 // A run, written down so that it can be read and made again.
 
 import ./events { Event, Status }
-import ./machine { Finding, Machine }
+import ./findings { Finding }
+import ./machine { Machine }
 import ./script { Script, Thread }
 
 pub type Move = turn(Event) | request(Request)

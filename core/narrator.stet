@@ -1,7 +1,7 @@
 // Puts events, findings, rehearsals and surveys into words, with a script's names for its handles.
 
 import ./events { Action, Effect, Event, Misuse, Status }
-import ./machine { Finding }
+import ./findings { Finding }
 import ./moves { Move }
 import ./rehearsal { Rehearsal }
 import ./script { Script, Step, Thread }

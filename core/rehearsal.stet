@@ -1,7 +1,8 @@
 // Cancels one thread at each moment of a run, and collects what each cancellation leaves behind.
 
 import ./events { Outcome, Status }
-import ./machine { Finding, Machine, Schedule }
+import ./findings { Finding }
+import ./machine { Machine, Schedule }
 import ./script { Script, Thread }
 
 pub data Rehearsal {

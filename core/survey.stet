@@ -1,6 +1,6 @@
 // Covers every way that a script can run, and keeps an example of each thing that can go wrong.
 
-import ./machine { Finding }
+import ./findings { Finding }
 import ./moves { Move, audit_after }
 import ./rehearsal { steps_from }
 import ./script { Script, Thread }
@@ -63,20 +63,6 @@ pub fn Survey.new(script: Script, targets: [Thread], limit: Size = 5_000_000) ->
   is_finished = search.branches.is_empty()
   untried: List<Untried> = if is_finished { search.untried() } else { [] }
   Survey { examples: search.sorted_examples(), untried, is_finished, moves_tried, limit }
-}
-
-// Returns the place of a finding's kind, its thread, and its pool and lock if the kind goes by
-// those.
-fn place_in_audit(finding: Finding) -> (Int, Thread, Int, Int) {
-  match finding {
-    :lock_held(thread, _) => (0, thread, 0, 0)
-    :units_held(thread, _, _) => (1, thread, 0, 0)
-    :sections_open(thread, _) => (2, thread, 0, 0)
-    :stuck(thread, _) | :missed_wakeup(thread, _, _) => (3, thread, 0, 0)
-    :refused(thread, _, _) => (4, thread, 0, 0)
-    :units_thrown_away(thread, pool, _) => (5, thread, Int(pool), 0)
-    :unlocked_addition(thread, pool, lock) => (6, thread, Int(pool), Int(lock))
-  }
 }
 
 // The search is depth first, so that it reaches the ends of runs however large the script is.
@@ -158,7 +144,14 @@ fn Search.untried(self) -> List<Untried> {
 }
 
 fn Search.sorted_examples(self) -> List<Example> {
-  @examples.values().sorted_by(example => (example.request_count, place_in_audit(example.finding)))
+  var examples = @examples.values()
+  examples.sort_with((a, b) => if a.request_count == b.request_count {
+    a.finding.goes_before(b.finding)
+  } else {
+    a.request_count < b.request_count
+  })
+
+  examples
 }
 
 fn Search.keep_examples(edit self) {

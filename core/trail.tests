@@ -2,7 +2,7 @@
 // runs, which notices a slip even in a script whose findings would come out the same.
 
 import random
-import ./machine { Finding }
+import ./findings { Finding }
 import /tests/support/samples { jumpy_sample, sample, trading_sample }
 
 fn Trail.choices(self) -> List<Choice> {

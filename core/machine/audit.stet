@@ -1,21 +1,6 @@
-// What a run has left behind.
+// The audit, which lists what a run has left behind.
 
 part of machine
-
-pub type Finding =
-  | lock_held(Thread, Lock)
-  | units_held(Thread, Pool, Size)
-  // The thread ran out of steps with this many protected sections open.
-  | sections_open(Thread, Size)
-  // The thread is asleep, with this status, and isn't idle.
-  | stuck(Thread, Status)
-  // The thread sleeps in `wait_for` although the pool has a unit, because nobody signaled it.
-  | missed_wakeup(Thread, Condition, Pool)
-  | refused(Thread, Action, Misuse)
-  // The thread's cleanups and destructors consumed this many units after it was canceled.
-  | units_thrown_away(Thread, Pool, Size)
-  // The thread added a unit to a pool without holding the lock of a `wait_for` that names it.
-  | unlocked_addition(Thread, Pool, Lock)
 
 // Runs until all threads are finished or asleep, and lists what's wrong by then: the locks and the
 // units that are held, the protected sections that were left open, the sleepers that aren't idle,
