@@ -4,6 +4,7 @@ part machine/audit
 part machine/cancellation
 part machine/conditions
 part machine/effects
+part machine/harms
 part machine/history
 part machine/joins
 part machine/lemmas
@@ -18,7 +19,7 @@ import random
 import ./board { Board, Queue }
 import ./events { Action, Delivery, Effect, Event, Misuse, Outcome, Status, Wakeup }
 import ./findings { Finding }
-import ./ledger { Ledger }
+import ./ledger { Harm, Ledger }
 import ./lifecycle { Lifecycle }
 import ./locals { Locals }
 import ./script { Cleanup, Condition, Local, Lock, Pool, Script, Step, Thread }
@@ -42,7 +43,6 @@ pub type Machine {
   available_units: SideTable<Pool, Size>,
   held_units: Map<(Thread, Pool), Size> = Map(),
   watchers: Watchers,
-  refusals: List<Finding> = [],
   ledger: Ledger = Ledger(),
   // How many turns the threads have taken in all.
   pub readonly turns: Size = 0,
@@ -113,7 +113,7 @@ pub fn Machine.next(edit self) -> ignorable Event? {
   claim result is none or @is_nearer_the_end(old self)
   claim if result is some(event) { @took_turn(old self, event) } else { identical(self, old self) }
   claim Script.is_inbox never called
-  claim Ledger.thrown_away never called and Ledger.unlocked_additions never called
+  claim Ledger.report never called and Ledger.thrown_away never called
 
   // Without a seed, the turn goes to the thread that has been ready longest.
   claim if old @rng is none and result is some(event) {
@@ -182,7 +182,7 @@ pub fn Machine.step(edit self, thread: Thread) -> ignorable Event? {
   claim @hides_no_loss(old self, thread)
   claim @hides_no_race(old self, thread)
   claim Script.is_inbox never called
-  claim Ledger.thrown_away never called and Ledger.unlocked_additions never called
+  claim Ledger.report never called and Ledger.thrown_away never called
 
   // A thread that's canceled in a condition wait does nothing until it has the lock, and then
   // leaves the wait before any cleanup.
@@ -200,9 +200,8 @@ pub fn Machine.step(edit self, thread: Thread) -> ignorable Event? {
     (:resume, @resume(thread, status))
   }
 
-  if effect is :refused(misuse) { @refusals.push(:refused(thread, action, misuse)) }
-  if effect is :done and @transfer_by(action) is some(transfer) { @note_transfer(thread, transfer) }
   event = Event { thread, action, effect }
+  @note_harm(event)
   @history = proof_only(@history + [event])
   proof if status is :running {
     shuffle_keeps_effect(old self, started, self, event)

@@ -99,7 +99,8 @@ fn Search.follow(edit self, branch: Branch) {
   @trail.rewind(branch.depth)
   if not branch.is_private { @add_branch(@trail.next_choice(branch.choice)) }
   if @trail.make(branch.choice) is :turn(event)
-      and @trail.machine.lasting_findings(event).any(finding => @needs_example(finding)) {
+      and @trail.machine.harm_of(event) is some(harm)
+      and harm.lasting_findings().any(finding => @needs_example(finding)) {
     @owes_example = true
   }
 

@@ -17,8 +17,8 @@ type Result { snapshot: List<Fact>, findings: List<Text> }
 fn Trail.after(self, choices: [Choice]) -> Result {
   var trail = copy self, findings = List<Text>()
   for choice in choices {
-    if trail.make(choice) is :turn(event) {
-      findings.append(trail.machine.lasting_findings(event).map(finding => "{finding}"))
+    if trail.make(choice) is :turn(event) and trail.machine.harm_of(event) is some(harm) {
+      findings.append(harm.lasting_findings().map(finding => "{finding}"))
     }
   }
 

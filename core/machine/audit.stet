@@ -12,7 +12,7 @@ pub fn Machine.run_and_audit(edit self) -> List<Finding> {
 
   // It lists all that's wrong, and nothing else.
   claim every finding: Finding {
-    result.has(finding) == (@shows(finding) or @refusals.has(finding))
+    result.has(finding) == (@shows(finding) or @ledger.has(finding))
   }
 
   // Whichever pools are inboxes, nobody is left asleep beside a unit that it's waiting for without
@@ -31,13 +31,9 @@ pub fn Machine.run_and_audit(edit self) -> List<Finding> {
   claim if result.is_empty() { @has_left_nothing() } by { nothing_to_find(self) }
 
   @run()
-  @held_locks()
-    + @held_pools()
-    + @unclosed_sections()
-    + @sleepers()
-    + @refusals
-    + @thrown_away()
-    + @unlocked_additions()
+  var findings = @held_locks() + @held_pools() + @unclosed_sections() + @sleepers()
+  @ledger.report(edit findings)
+  findings
 }
 
 fn Machine.held_locks(self) -> List<Finding> {
@@ -110,24 +106,6 @@ fn Machine.sleepers(self) -> List<Finding> {
   findings
 }
 
-fn Machine.thrown_away(self) -> List<Finding> {
-  claim every finding: Finding {
-    result.has(finding) == (finding is :units_thrown_away(_, _, _) and @shows(finding))
-  }
-
-  @ledger.thrown_away()
-    .map(((thread, pool, count)) => Finding.units_thrown_away(thread, pool, count))
-}
-
-fn Machine.unlocked_additions(self) -> List<Finding> {
-  claim every finding: Finding {
-    result.has(finding) == (finding is :unlocked_addition(_, _, _) and @shows(finding))
-  }
-
-  @ledger.unlocked_additions()
-    .map(((thread, pool, lock)) => Finding.unlocked_addition(thread, pool, lock))
-}
-
 // Whether a thread sleeps for an empty inbox, and nobody has asked it to stop.
 fn Machine.is_idle(self, thread: Thread) -> Bool {
   pool = match @status(thread) {
@@ -168,7 +146,7 @@ spec fn Machine.has_closed_sections(self, thread: Thread) -> Bool {
   if Int(thread) < @script.threads.size { @lifecycle_of(thread).open_sections == 0 }
 }
 
-// Whether a finding is true of the machine as it stands. Refusals are in its history instead.
+// Whether a finding is true of the machine as it stands. What past turns did is in its ledger.
 spec fn Machine.shows(self, finding: Finding) -> Bool {
   match finding {
     :lock_held(thread, lock) => @holds(thread, lock)
@@ -181,10 +159,7 @@ spec fn Machine.shows(self, finding: Finding) -> Bool {
       and not @waits_for_work(thread)
     :missed_wakeup(thread, condition, pool) =>
       @status_of(thread) == :waiting(condition) and @unnoticed_pool(thread) == pool
-    :refused(_, _, _) => false
-    :units_thrown_away(thread, pool, count) =>
-      count > 0 and count == @ledger.thrown_count(thread, pool)
-    :unlocked_addition(thread, pool, lock) => @ledger.has_addition(thread, pool, lock)
+    :refused(_, _, _) | :units_thrown_away(_, _, _) | :unlocked_addition(_, _, _) => false
   }
 }
 

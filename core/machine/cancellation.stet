@@ -12,7 +12,7 @@ pub fn Machine.cancel(edit self, thread: Thread) -> ignorable Delivery {
 
   claim never allocates
   claim Script.is_inbox never called
-  claim Ledger.thrown_away never called and Ledger.unlocked_additions never called
+  claim Ledger.report never called and Ledger.thrown_away never called
   claim identical(@ledger, old @ledger)
   claim every other: Thread { @spares(old self, other) }
   claim @keeps_order(old self)

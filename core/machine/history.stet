@@ -4,7 +4,7 @@ part of machine
 
 spec fn Machine.matches_history(self) -> Bool {
   @turns == @history.size
-    and @refusals == @history.flat_map(event => refusal_in(event))
+    and @ledger.refused() == @history.flat_map(event => refusal_in(event))
     and (every pool: Pool { @units_of(pool) == units_after(@script, @history, pool) })
     and every thread: Thread { @unwinds_in_order(thread) }
 }

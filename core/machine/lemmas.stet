@@ -49,7 +49,7 @@ proof fn shuffle_keeps_order(before: Machine, shuffled: Machine, after: Machine)
 
 proof fn shuffle_keeps_turn(before: Machine, shuffled: Machine, after: Machine, event: Event) {
   require shuffled.is_shuffle_of(before), shuffled.turns == before.turns
-  require shuffled.history == before.history, shuffled.refusals == before.refusals
+  require shuffled.history == before.history
   require identical(shuffled.ledger, before.ledger)
   require after.took_turn(shuffled, event)
   claim after.took_turn(before, event)

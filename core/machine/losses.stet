@@ -2,15 +2,16 @@
 
 part of machine
 
-// A turn notes what it threw away, and what it added without a lock, and nothing else.
+// A turn notes its refusal, what it threw away and what it added without a lock, and nothing else.
 spec fn Machine.keeps_ledger(self, before: Machine, event: Event) -> Bool {
-  (every thread: Thread {
-    every pool: Pool {
-      @ledger.thrown_count(thread, pool)
-        == before.ledger.thrown_count(thread, pool)
-          + Int(thread == event.thread and before.throws_away(event, pool))
-    }
-  })
+  @ledger.refused() == before.ledger.refused() + refusal_in(event)
+    and (every thread: Thread {
+      every pool: Pool {
+        @ledger.thrown_count(thread, pool)
+          == before.ledger.thrown_count(thread, pool)
+            + Int(thread == event.thread and before.throws_away(event, pool))
+      }
+    })
     and every thread: Thread {
       every pool: Pool {
         every lock: Lock {

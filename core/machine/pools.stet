@@ -58,70 +58,3 @@ fn Machine.offer_unit(edit self, pool: Pool) -> Thread? {
   @board.move(heir, :granted(pool))
   heir
 }
-
-type Transfer = added(Pool) | consumed(Pool)
-
-// Returns what a step, a cleanup or a destructor does to a pool's units, if it isn't refused.
-fn Machine.transfer_by(self, action: Action) -> Transfer? {
-  match action {
-    :step(:produce(pool) | :release(pool)) => :added(pool)
-    :step(:consume(pool)) => :consumed(pool)
-    :cleanup(cleanup) => transfer_by_cleanup(cleanup)
-    :destroy(local, _) => transfer_by_cleanup(try @script.locals[local].destructor)
-    :step(_) | :resume | :finish(_) => none
-  }
-}
-
-fn transfer_by_cleanup(cleanup: Cleanup) -> Transfer? {
-  match cleanup {
-    :produce(pool) | :release(pool) => :added(pool)
-    :consume(pool) => :consumed(pool)
-    else => none
-  }
-}
-
-fn Machine.note_transfer(edit self, thread: Thread, transfer: Transfer) {
-  claim every other: Thread {
-    every pool: Pool {
-      @ledger.thrown_count(other, pool)
-        == (old @ledger).thrown_count(other, pool) + Int(
-          other == thread
-            and transfer == :consumed(pool)
-            and @lifecycle_of(thread).outcome == :canceled
-        )
-    }
-  }
-
-  claim every other: Thread {
-    every pool: Pool {
-      every lock: Lock {
-        @ledger.has_addition(other, pool, lock)
-          == ((old @ledger).has_addition(other, pool, lock)
-            or (other == thread
-              and transfer == :added(pool)
-              and @script.needs_lock(pool, lock)
-              and not @holds(thread, lock)))
-      }
-    }
-  }
-
-  match transfer {
-    :added(pool) => @ledger.note_addition(thread, pool, @locks_lacked(thread, pool))
-    // A canceled thread has left its steps, so this was a cleanup or a destructor.
-    :consumed(pool) => if @outcome(thread) == :canceled { @ledger.note_thrown_away(thread, pool) }
-  }
-}
-
-// Returns the locks that a thread needs in order to add to a pool, and doesn't hold.
-fn Machine.locks_lacked(self, thread: Thread, pool: Pool) -> List<Lock> {
-  claim every lock: Lock {
-    result.has(lock) == (@script.needs_lock(pool, lock) and not @holds(thread, lock))
-  }
-
-  var lacked = List<Lock>()
-  for lock in @script.pools[pool].locks {
-    if @owners[lock] != thread { lacked.push(lock) }
-  }
-
-  lacked
-}

@@ -78,7 +78,6 @@ spec fn Machine.took_turn(self, before: Machine, event: Event) -> Bool {
     and identical(@script, before.script)
     and @turns == before.turns + 1
     and @history == before.history + [event]
-    and @refusals == before.refusals + refusal_in(event)
     and @keeps_ledger(before, event)
     and @spares_all_but(before, thread)
     and @keeps_order(before)

@@ -79,13 +79,6 @@ fn Machine.standing(self, thread: Thread, is_target: Bool) -> Standing {
   }
 }
 
-// Returns the findings of the turn that has just been taken which no later move can change.
-internal fn Machine.lasting_findings(self, event: Event) -> List<Finding> {
-  if event.effect is :refused(misuse) { return [:refused(event.thread, event.action, misuse)] }
-  some(:added(pool)) = @transfer_by(event.action) else return []
-  @locks_lacked(event.thread, pool).map(lock => Finding.unlocked_addition(event.thread, pool, lock))
-}
-
 // Returns a thread whose next turn is a private step. Every run from here takes that turn sooner or
 // later, and would leave the same findings if it took it first.
 internal fn Machine.find_private_turn(self) -> Thread? {
