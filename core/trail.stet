@@ -4,8 +4,8 @@ import ./machine { Fact, Machine }
 import ./moves { Move, make_request, replay_all }
 import ./script { Script, Thread }
 
-// A move that has yet to be made. The turns are numbered first, by thread, and then the requests.
-pub type Choice = distinct Int
+// A move that has yet to be made.
+pub type Choice = turn(Thread) | request(Thread)
 
 pub type Trail {
   pub readonly machine: Machine,
@@ -35,40 +35,46 @@ pub fn Trail.may_request(self, thread: Thread) -> Bool {
 
 pub fn Trail.snapshot(self) -> List<Fact> { @machine.snapshot(@is_unasked) }
 
-// Returns the first move that can be made, or the first after a given one.
+// Returns the first move that can be made, or the first after a given one. The turns come first, by
+// thread, and then the requests.
 pub fn Trail.next_choice(self, after: Choice? = none) -> Choice? {
-  thread_count = @is_unasked.items.size
-  first = if after is some(choice) { Int(choice) + 1 } else { 0 }
-  for number in first..2 * thread_count {
-    is_possible = if number < thread_count {
-      @machine.status(Thread(number)).is_ready()
-    } else {
-      @may_request(Thread(number - thread_count))
-    }
+  match after {
+    none => @turn_from(0) else @request_from(0)
+    some(:turn(thread)) => @turn_from(Int(thread) + 1) else @request_from(0)
+    some(:request(target)) => @request_from(Int(target) + 1)
+  }
+}
 
-    if is_possible { return Choice(number) }
+fn Trail.turn_from(self, first: Size) -> Choice? {
+  for index in first..@is_unasked.items.size {
+    if @machine.status(Thread(index)).is_ready() { return :turn(Thread(index)) }
+  }
+
+  none
+}
+
+fn Trail.request_from(self, first: Size) -> Choice? {
+  for index in first..@is_unasked.items.size {
+    if @may_request(Thread(index)) { return :request(Thread(index)) }
   }
 
   none
 }
 
 // Returns a move that can be made ahead of all others, without changing how any run ends.
-pub fn Trail.private_choice(self) -> Choice? { Choice(Int(try @machine.find_private_turn())) }
+pub fn Trail.private_choice(self) -> Choice? { :turn(try @machine.find_private_turn()) }
 
 // Whether no thread can move. The run may end here, or go on with a request.
-pub fn Trail.is_at_rest(self) -> Bool {
-  not (@next_choice() is some(choice) and Int(choice) < @is_unasked.items.size)
-}
+pub fn Trail.is_at_rest(self) -> Bool { @turn_from(0) is none }
 
 pub fn Trail.make(edit self, choice: Choice) -> Move {
-  (number, thread_count) = (Int(choice), @is_unasked.items.size)
-  move: Move = if number < thread_count {
-    :turn(@machine.step(Thread(number)) else panic("a chosen thread is ready"))
-  } else {
-    target = Thread(number - thread_count)
-    @is_unasked[target] = false
-    @request_count += 1
-    :request(make_request(edit @machine, target))
+  move: Move = match choice {
+    :turn(thread) => :turn(@machine.step(thread) else panic("a chosen thread is ready"))
+    :request(target) => {
+      @is_unasked[target] = false
+      @request_count += 1
+      :request(make_request(edit @machine, target))
+    }
   }
 
   @moves.push(move)

@@ -67,7 +67,7 @@ fn wander(kind: ScriptKind, seed: Int, look: fn(Trail)) {
     look(trail)
     while rng.choice(trail.choices()) is some(choice) {
       // Most requests are put off, or nearly all would come before the first few turns.
-      if Int(choice) >= 3 and rng.chance(0.8) { continue }
+      if choice is :request(_) and rng.chance(0.8) { continue }
       _ = trail.make(choice)
       look(trail)
     }
@@ -108,7 +108,8 @@ test "the choices are the ready threads, and the unasked targets that aren't unw
 
       turns = [0, 1, 2].filter(id => trail.machine.status(Thread(id)).is_ready())
       targets = [0, 1].filter(id => not asked.has(id) and trail.machine.outcome(Thread(id)) is none)
-      expect trail.choices().map(choice => Int(choice)) == turns + targets.map(id => 3 + id)
+      expect trail.choices()
+        == turns.map(id => Choice.turn(Thread(id))) + targets.map(id => Choice.request(Thread(id)))
       expect trail.request_count == asked.size and trail.is_at_rest() == turns.is_empty()
     })
   }
