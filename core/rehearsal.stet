@@ -96,22 +96,13 @@ pub fn Rehearsal.new(
     if machine.next() is none { break }
   }
 
-  untried_steps = steps_from(first_untried_step(trials), script.threads[target].steps.size)
+  untried_steps = script.step_numbers_from(target, first_untried_step(trials))
   Rehearsal { target, baseline: machine.run_and_audit(), trials, untried_steps }
 }
 
 fn first_untried_step(trials: [Trial]) -> Int {
   last = trials.last() else return 0
   last.steps_begun + Int(last.status is :running)
-}
-
-internal fn steps_from(first: Int, last: Size) -> List<Size> {
-  claim every step: Size { result.has(step) == (first <= step <= last) }
-
-  var steps = List<Size>()
-  for step in first..last + 1 { steps.push(step) }
-
-  steps
 }
 
 // The trials begin before the target's first step, and each is in the same step or the next.

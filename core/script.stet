@@ -189,6 +189,18 @@ pub fn Script.add_local(edit self, name: Str, destructor: Cleanup? = none) -> Lo
   Local(@locals.size - 1)
 }
 
+// Returns the numbers of a thread's steps, from `first` to its last. Steps are numbered from 1.
+internal fn Script.step_numbers_from(self, thread: Thread, first: Int) -> List<Size> {
+  claim every step: Size {
+    result.has(step) == (first <= step <= @threads[thread].steps.size)
+  }
+
+  var steps = List<Size>()
+  for step in first..@threads[thread].steps.size + 1 { steps.push(step) }
+
+  steps
+}
+
 fn Script.has_handles_of(self, step: Step) -> Bool {
   decreases Int(step is :push_cleanup(_))
 

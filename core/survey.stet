@@ -2,7 +2,6 @@
 
 import ./findings { Finding }
 import ./moves { Move, audit_after }
-import ./rehearsal { steps_from }
 import ./script { Script, Thread }
 import ./trail { Choice, Trail }
 import ./visits { Visits }
@@ -137,10 +136,7 @@ fn Search.note_tried_steps(edit self) {
 
 fn Search.untried(self) -> List<Untried> {
   @last_tried_steps
-    .map((target, last) => Untried {
-      target,
-      steps: steps_from(last + 1, @script.threads[target].steps.size),
-    })
+    .map((target, last) => Untried { target, steps: @script.step_numbers_from(target, last + 1) })
     .filter(untried => not untried.steps.is_empty())
 }
 
