@@ -59,9 +59,7 @@ fn Machine.held_pools(self) -> List<Finding> {
     result.has(finding) == (finding is :units_held(_, _, _) and @shows(finding))
   }
 
-  var entries = @held_units.entry_list().filter(entry => entry.value > 0)
-  entries.sort_by(entry => entry.key)
-  entries.map(entry => Finding.units_held(entry.key.0, entry.key.1, entry.value))
+  @holdings().map(holding => Finding.units_held(holding.thread, holding.pool, holding.count))
 }
 
 fn Machine.unclosed_sections(self) -> List<Finding> {

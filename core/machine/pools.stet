@@ -13,6 +13,15 @@ pub fn Machine.held(self, thread: Thread, pool: Pool) -> Size {
   @held_units.get((thread, pool)) else 0
 }
 
+type Holding { thread: Thread, pool: Pool, count: Size }
+
+// Returns each count of units that are held, by thread and then by pool.
+fn Machine.holdings(self) -> List<Holding> {
+  var entries = @held_units.entry_list().filter(entry => entry.value > 0)
+  entries.sort_by(entry => entry.key)
+  entries.map(entry => Holding { thread: entry.key.0, pool: entry.key.1, count: entry.value })
+}
+
 fn Machine.acquire(edit self, thread: Thread, pool: Pool) -> Effect {
   proved require @status_of(thread) is :running
 

@@ -8,8 +8,6 @@ pub type Fact =
   | owner(Thread?)
   | available(Size)
   | held(Thread, Pool, Size)
-  // The thread was canceled, and has yet to finish. That only matters while it holds a unit.
-  | may_throw_away(Thread)
   | thrown_away(Thread, Pool, Size)
 
 // Scripts have no branches, so `steps_begun` settles which cleanups and locals a thread has, and
@@ -26,28 +24,33 @@ pub data Standing {
   may_get_request: Bool,
 }
 
-pub type Stage = undisturbed | requested | unwinding
+pub type Stage =
+  | undisturbed
+  | requested
+  // It's unwinding or has finished, and whether it was canceled can't change what's found.
+  | unwinding
+  // It was canceled, and is unwinding with a unit held, so it may yet throw that away.
+  | may_throw_away
 
 // Two machines of one script that have the same snapshot can make the same moves, with the same
 // lasting findings, and end with the same other findings. Their earlier lasting ones may differ.
 //
+// So refusals and unlocked additions are left out. They're lasting: nothing later depends on them,
+// and a survey notices each in the turn that makes it. The counts of units that were thrown away
+// are kept, since later turns add to them, and each different total is a finding of its own.
+//
 // `is_target` says which threads may get a request from outside, unless they're unwinding.
 internal fn Machine.snapshot(self, is_target: SideTable<Thread, Bool>) -> List<Fact> {
+  holdings = @holdings()
   var facts = List<Fact>()
+  facts.reserve(@script.threads.size + @script.locks.size + @script.pools.size + holdings.size)
   for index in 0..@script.threads.size {
-    facts.push(:thread(@standing(Thread(index), is_target[Thread(index)])))
+    facts.push(:thread(@standing(Thread(index), is_target[Thread(index)], holdings)))
   }
 
   for owner in @owners.items { facts.push(:owner(owner)) }
   for count in @available_units.items { facts.push(:available(count)) }
-  for finding in @held_pools() {
-    :units_held(thread, pool, count) = finding else continue
-    facts.push(:held(thread, pool, count))
-    if @outcome(thread) == :canceled and @status(thread) is not :finished {
-      facts.push(:may_throw_away(thread))
-    }
-  }
-
+  for Holding { thread, pool, count } in holdings { facts.push(:held(thread, pool, count)) }
   for (thread, pool, count) in @ledger.thrown_away() {
     facts.push(:thrown_away(thread, pool, count))
   }
@@ -55,10 +58,9 @@ internal fn Machine.snapshot(self, is_target: SideTable<Thread, Bool>) -> List<F
   facts
 }
 
-fn Machine.standing(self, thread: Thread, is_target: Bool) -> Standing {
+fn Machine.standing(self, thread: Thread, is_target: Bool, holdings: [Holding]) -> Standing {
   status = @status(thread)
   lifecycle = @lifecycles[thread]
-  is_unwinding = lifecycle.outcome is not none
   Standing {
     status,
     // Any ready thread may go next, and joiners are all woken at once.
@@ -68,15 +70,19 @@ fn Machine.standing(self, thread: Thread, is_target: Bool) -> Standing {
     cleanup_count: lifecycle.cleanups.size,
     local_count: @locals.entry_count(thread),
     open_sections: lifecycle.open_sections,
-    stage: if is_unwinding {
-      :unwinding
-    } else if lifecycle.is_requested {
-      :requested
-    } else {
-      :undisturbed
+    stage: match lifecycle.outcome {
+      none => if lifecycle.is_requested { :requested } else { :undisturbed }
+      some(:canceled) if status is not :finished and has_holding(holdings, thread) =>
+        :may_throw_away
+      some(_) => :unwinding
     },
-    may_get_request: is_target and not is_unwinding,
+    may_get_request: is_target and lifecycle.outcome is none,
   }
+}
+
+// The holdings are in order of their threads.
+fn has_holding(holdings: [Holding], thread: Thread) -> Bool {
+  holdings.get(holdings.partition_point(holding => holding.thread < thread))?.thread == thread
 }
 
 // Returns a thread whose next turn is a private step. Every run from here takes that turn sooner or
