@@ -3,17 +3,23 @@
 part machine/audit
 part machine/cancellation
 part machine/conditions
-part machine/effects
 part machine/harms
-part machine/history
 part machine/joins
-part machine/lemmas
 part machine/locks
-part machine/losses
 part machine/pools
-part machine/progress
-part machine/rules
 part machine/snapshots
+
+// What the claims mean. Start with terms.stet.
+part machine/claims/audit
+part machine/claims/bystanders
+part machine/claims/effects
+part machine/claims/harms
+part machine/claims/history
+part machine/claims/invariants
+part machine/claims/lemmas
+part machine/claims/progress
+part machine/claims/terms
+part machine/claims/turns
 
 import random
 import ./board { Board, Queue }

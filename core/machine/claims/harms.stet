@@ -1,4 +1,4 @@
-// What's claimed of a machine's ledger. None of this is compiled.
+// What a turn is claimed to note in the ledger: refusals, lost messages and unlocked senders.
 
 part of machine
 

@@ -1,4 +1,4 @@
-// What each cleanup, destructor or step is claimed to do. None of this is compiled.
+// What each cleanup, destructor or step is claimed to do.
 
 part of machine
 
@@ -30,37 +30,6 @@ spec fn Machine.conserves_units(self, before: Machine, action: Action, effect: E
 
 spec fn Machine.has_same_units(self, before: Machine) -> Bool {
   every pool: Pool { @units_of(pool) == before.units_of(pool) }
-}
-
-// All of a pool's units: those that are available, set aside and held.
-spec fn Machine.units_of(self, pool: Pool) -> Int {
-  @available_of(pool)
-    + @board.statuses.count(status => status == :granted(pool))
-    + @held_units.entry_list().sum(entry => if entry.key.1 == pool { entry.value } else { 0 })
-}
-
-spec fn units_gained(script: Script, pool: Pool, action: Action, effect: Effect) -> Int {
-  deed = deed_of(script, action)
-  Int(deed == :produce(pool)) - Int(deed == :consume(pool) and effect == :done)
-}
-
-// The cleanup that an action runs, or that does the same as its step.
-spec fn deed_of(script: Script, action: Action) -> Cleanup? {
-  match action {
-    :cleanup(cleanup) => cleanup
-    :destroy(local, _) => (try script.locals.get(Int(local))).destructor
-    :step(:work(number)) => :work(number)
-    :step(:lock(lock)) => :lock(lock)
-    :step(:unlock(lock)) => :unlock(lock)
-    :step(:signal(condition)) => :signal(condition)
-    :step(:broadcast(condition)) => :broadcast(condition)
-    :step(:produce(pool)) => :produce(pool)
-    :step(:release(pool)) => :release(pool)
-    :step(:consume(pool)) => :consume(pool)
-    :step(:join(target)) => :join(target)
-    :step(:cancel(target)) => :cancel(target)
-    :step(_) | :resume | :finish(_) => none
-  }
 }
 
 spec fn Machine.carries_out(
@@ -163,8 +132,4 @@ spec fn Machine.shares_the_same(self, before: Machine, thread: Thread) -> Bool {
 
 spec fn Machine.is_empty(self, queue: Queue) -> Bool {
   every thread: Thread { @board.queue_of(thread) != queue }
-}
-
-spec fn Machine.held_of(self, thread: Thread, pool: Pool) -> Int {
-  @held_units.get((thread, pool)) else 0
 }

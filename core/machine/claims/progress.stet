@@ -1,4 +1,4 @@
-// Why every run ends. None of this is compiled.
+// Why every run ends.
 //
 // A turn in which a thread acts uses up some of the work that's left. One in which it resumes
 // leaves that alone, and uses up a wakeup. It can't cause another, even if it waits again.

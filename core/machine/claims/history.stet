@@ -1,4 +1,4 @@
-// What's claimed of a whole run, in terms of its events so far. None of this is compiled.
+// What's claimed of a whole run, in terms of its events so far.
 
 part of machine
 
@@ -7,14 +7,6 @@ spec fn Machine.matches_history(self) -> Bool {
     and @ledger.refused() == @history.flat_map(event => refusal_in(event))
     and (every pool: Pool { @units_of(pool) == units_after(@script, @history, pool) })
     and every thread: Thread { @unwinds_in_order(thread) }
-}
-
-spec fn refusal_in(event: Event) -> [Finding] {
-  if event.effect is :refused(misuse) {
-    [Finding.refused(event.thread, event.action, misuse)]
-  } else {
-    []
-  }
 }
 
 // The units that the script gave the pool and that were produced, less those that were consumed.
@@ -40,5 +32,14 @@ spec fn cleanups_owed(events: [Event], thread: Thread) -> [Cleanup]? {
     :step(_) | :resume => owed
     :cleanup(cleanup) => if owed.last() == cleanup { older } else { none }
     :destroy(_, _) | :finish(_) => if owed.is_empty() { owed } else { none }
+  }
+}
+
+// A thread that was unwinding, or whose run was over, has got no further in its steps.
+spec fn Machine.stays_stopped(self, before: Machine, thread: Thread) -> Bool {
+  was = before.lifecycle_of(thread)
+  now = @lifecycle_of(thread)
+  if was.outcome is not none or before.is_at_rest() {
+    now.outcome == was.outcome and now.steps_begun == was.steps_begun
   }
 }
