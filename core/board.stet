@@ -164,6 +164,10 @@ pub spec fn Board.queue_of(self, thread: Thread) -> Queue? {
   }
 }
 
+pub spec fn Board.has_nobody_in(self, queue: Queue) -> Bool {
+  every thread: Thread { @queue_of(thread) != queue }
+}
+
 pub spec fn Board.is_ahead(self, thread: Thread, other: Thread) -> Bool {
   @queue_of(thread) == @queue_of(other) and @ticket(thread) < @ticket(other)
 }

@@ -57,14 +57,14 @@ pub fn Locals.remove(edit self, thread: Thread, local: Local) -> Int? {
 
 // Removes and returns the newest value that a thread still has.
 pub fn Locals.remove_newest(edit self, thread: Thread) -> (Local, Int)? {
-  claim @count() == (old self).count() - Int(result is not none)
+  claim @total_count() == (old self).total_count() - Int(result is not none)
 
   local = try @chains[thread].newest
   (local, @remove(thread, local) else panic("a thread's newest local has a value"))
 }
 
 // Returns how many values a thread has.
-pub fn Locals.entry_count(self, thread: Thread) -> Size { @chains[thread].size }
+pub fn Locals.count_for(self, thread: Thread) -> Size { @chains[thread].size }
 
 // How many values are set, in all threads together.
-pub spec fn Locals.count(self) -> Int { @values.size }
+pub spec fn Locals.total_count(self) -> Int { @values.size }

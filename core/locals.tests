@@ -21,7 +21,7 @@ test "a thread keeps one entry for each value that it has, in the order that the
         }
       }
 
-      expect locals.entry_count(thread) == plain.size
+      expect locals.count_for(thread) == plain.size
     }
   }
 }

@@ -219,7 +219,7 @@ pub fn Machine.step(edit self, thread: Thread) -> ignorable Event? {
     prove (old self).has_heeded_request(thread)
     prove @spares_all_but(old self, thread)
     prove @keeps_order(old self)
-    prove @shows_turn(old self, thread, action, effect)
+    prove @acts_as_reported(old self, thread, action, effect)
     prove @has_effect(old self, thread, action, effect)
     prove @conserves_units(old self, action, effect)
     prove @keeps_ledger(old self, event)
@@ -240,7 +240,7 @@ fn Machine.resume(edit self, thread: Thread, status: Status) -> Effect {
 
   claim @spares_all_but(old self, thread)
   claim @keeps_order(old self)
-  claim @shows_turn(old self, thread, :resume, result)
+  claim @acts_as_reported(old self, thread, :resume, result)
   claim @has_effect(old self, thread, :resume, result)
   claim @wakeups_left() <= (old self).wakeups_left()
   claim every pool: Pool {
@@ -277,7 +277,7 @@ fn Machine.advance(edit self, thread: Thread) -> (Action, Effect) {
   proved require @status_of(thread) is :running
   claim @spares_all_but(old self, thread)
   claim @keeps_order(old self)
-  claim @shows_turn(old self, thread, result.0, result.1)
+  claim @acts_as_reported(old self, thread, result.0, result.1)
   claim @has_effect(old self, thread, result.0, result.1)
   claim @conserves_units(old self, result.0, result.1)
   claim @follows_script(old self, thread, result.0, result.1)
@@ -300,7 +300,7 @@ fn Machine.perform(edit self, thread: Thread, step: Step) -> Effect {
   proved require @status_of(thread) is :running
   claim @spares_all_but(old self, thread)
   claim @keeps_order(old self)
-  claim @shows_turn(old self, thread, :step(step), result)
+  claim @acts_as_reported(old self, thread, :step(step), result)
   claim @has_effect(old self, thread, :step(step), result)
   claim @conserves_units(old self, :step(step), result)
   claim @stays_in_step(old self, thread)

@@ -12,7 +12,7 @@ pub fn Machine.run_and_audit(edit self) -> List<Finding> {
 
   // It lists all that's wrong, and nothing else.
   claim every finding: Finding {
-    result.has(finding) == (@shows(finding) or @ledger.has(finding))
+    result.has(finding) == (@bears_out(finding) or @ledger.has(finding))
   }
 
   // Whichever pools are inboxes, nobody is left asleep beside a unit that it's waiting for without
@@ -38,14 +38,14 @@ pub fn Machine.run_and_audit(edit self) -> List<Finding> {
 
 fn Machine.held_locks(self) -> List<Finding> {
   claim every finding: Finding {
-    result.has(finding) == (finding is :lock_held(_, _) and @shows(finding))
+    result.has(finding) == (finding is :lock_held(_, _) and @bears_out(finding))
   }
 
   var findings = List<Finding>()
   for index, owner in @owners.items {
     invariant every finding: Finding {
       findings.has(finding)
-        == (finding is :lock_held(_, lock) and Int(lock) < index and @shows(finding))
+        == (finding is :lock_held(_, lock) and Int(lock) < index and @bears_out(finding))
     }
 
     if owner is some(thread) { findings.push(:lock_held(thread, Lock(index))) }
@@ -56,7 +56,7 @@ fn Machine.held_locks(self) -> List<Finding> {
 
 fn Machine.held_pools(self) -> List<Finding> {
   claim every finding: Finding {
-    result.has(finding) == (finding is :units_held(_, _, _) and @shows(finding))
+    result.has(finding) == (finding is :units_held(_, _, _) and @bears_out(finding))
   }
 
   @holdings().map(holding => Finding.units_held(holding.thread, holding.pool, holding.count))
@@ -64,7 +64,7 @@ fn Machine.held_pools(self) -> List<Finding> {
 
 fn Machine.unclosed_sections(self) -> List<Finding> {
   claim every finding: Finding {
-    result.has(finding) == (finding is :sections_open(_, _) and @shows(finding))
+    result.has(finding) == (finding is :sections_open(_, _) and @bears_out(finding))
   }
 
   var findings = List<Finding>()
@@ -79,7 +79,8 @@ fn Machine.unclosed_sections(self) -> List<Finding> {
 
 fn Machine.sleepers(self) -> List<Finding> {
   claim every finding: Finding {
-    result.has(finding) == (finding is :stuck(_, _) | :missed_wakeup(_, _, _) and @shows(finding))
+    result.has(finding)
+      == (finding is :stuck(_, _) | :missed_wakeup(_, _, _) and @bears_out(finding))
   }
 
   var findings = List<Finding>()
@@ -88,7 +89,7 @@ fn Machine.sleepers(self) -> List<Finding> {
       findings.has(finding)
         == (finding is :stuck(sleeper, _) | :missed_wakeup(sleeper, _, _)
           and Int(sleeper) < thread
-          and @shows(finding))
+          and @bears_out(finding))
     }
 
     status = @status(thread)

@@ -126,7 +126,7 @@ fn Machine.unwind(edit self, thread: Thread, outcome: Outcome) -> (Action, Effec
   proved require @status_of(thread) is :running
   claim @spares_all_but(old self, thread)
   claim @keeps_order(old self)
-  claim @shows_turn(old self, thread, result.0, result.1)
+  claim @acts_as_reported(old self, thread, result.0, result.1)
   claim @has_effect(old self, thread, result.0, result.1)
   claim @conserves_units(old self, result.0, result.1)
   claim @follows_script(old self, thread, result.0, result.1)
@@ -143,7 +143,7 @@ fn Machine.run_cleanup(edit self, thread: Thread) -> (Action, Effect)? {
   proved require @status_of(thread) is :running
   claim @spares_all_but(old self, thread)
   claim @keeps_order(old self)
-  claim if result is some((action, effect)) { @shows_turn(old self, thread, action, effect) }
+  claim if result is some((action, effect)) { @acts_as_reported(old self, thread, action, effect) }
   claim if result is some((action, effect)) { @has_effect(old self, thread, action, effect) }
   claim if result is some((action, effect)) { @conserves_units(old self, action, effect) }
   claim if result is none { identical(self, old self) }
@@ -158,7 +158,7 @@ fn Machine.destroy_local(edit self, thread: Thread) -> (Action, Effect)? {
   proved require @lifecycle_of(thread).cleanups.is_empty()
   claim @spares_all_but(old self, thread)
   claim @keeps_order(old self)
-  claim if result is some((action, effect)) { @shows_turn(old self, thread, action, effect) }
+  claim if result is some((action, effect)) { @acts_as_reported(old self, thread, action, effect) }
   claim if result is some((action, effect)) { @has_effect(old self, thread, action, effect) }
   claim if result is some((action, effect)) { @conserves_units(old self, action, effect) }
 

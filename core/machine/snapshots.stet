@@ -68,7 +68,7 @@ fn Machine.standing(self, thread: Thread, is_target: Bool, holdings: [Holding]) 
     // Once a thread has finished, only what it left matters, and not how it got there.
     steps_begun: if status is :finished { 0 } else { lifecycle.steps_begun },
     cleanup_count: lifecycle.cleanups.size,
-    local_count: @locals.entry_count(thread),
+    local_count: @locals.count_for(thread),
     open_sections: lifecycle.open_sections,
     stage: match lifecycle.outcome {
       none => if lifecycle.is_requested { :requested } else { :undisturbed }

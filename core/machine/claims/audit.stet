@@ -3,7 +3,7 @@
 part of machine
 
 // Whether a finding is true of the machine as it stands. What past turns did is in its ledger.
-spec fn Machine.shows(self, finding: Finding) -> Bool {
+spec fn Machine.bears_out(self, finding: Finding) -> Bool {
   match finding {
     :lock_held(thread, lock) => @holds(thread, lock)
     :units_held(thread, pool, count) => count > 0 and count == @held_of(thread, pool)

@@ -48,11 +48,15 @@ spec fn Machine.carries_out(
     :unlock(lock) => effect == :done and @has_handed_on(before, lock)
     :signal(condition) => effect == :done and @has_signaled(before, condition)
     :broadcast(condition) => effect == :done and @has_broadcast(before, condition)
-    :produce(pool) => effect == :done and @has_offered(before, pool)
+    // Adding a unit moves no lock. `harm_of` relies on that, since it looks after the turn for the
+    // locks that were held during it.
+    :produce(pool) => effect == :done and @has_offered(before, pool) and @has_same_owners(before)
     :release(pool) | :consume(pool) if before.held_of(thread, pool) == 0 =>
       effect == :refused(:unit_not_held)
-    :release(pool) =>
-      effect == :done and @holds_one_less(before, thread, pool) and @has_offered(before, pool)
+    :release(pool) => effect == :done
+      and @holds_one_less(before, thread, pool)
+      and @has_offered(before, pool)
+      and @has_same_owners(before)
     :consume(pool) => effect == :done and @holds_one_less(before, thread, pool)
     :join(target) if target == thread => effect == :refused(:joins_itself)
     // `follows_script` says when a join is canceled, and that a cleanup never is.
@@ -72,7 +76,7 @@ spec fn Machine.has_delivered(self, before: Machine, target: Thread) -> Bool {
   if not before.is_cancelable(target) { return @status_of(target) == was }
   @lifecycle_of(target).outcome == :canceled
     and (if signal_of(was) is some(condition) { @has_signaled(before, condition) })
-    and if was is :granted(pool) { @has_offered(before, pool) }
+    and if was is :granted(pool) { @has_offered(before, pool) and @has_same_owners(before) }
 }
 
 // The thread isn't put back to sleep, and still has any signal or unit that it was woken with.
@@ -85,12 +89,12 @@ spec fn Machine.keeps_wakeup(self, before: Machine, thread: Thread) -> Bool {
 }
 
 spec fn Machine.has_handed_on(self, before: Machine, lock: Lock) -> Bool {
-  heir = @owner_of(lock) else return before.is_empty(:lock(lock))
+  heir = @owner_of(lock) else return before.board.has_nobody_in(:lock(lock))
   before.board.is_first(heir, :lock(lock)) and is_ready(@status_of(heir))
 }
 
 spec fn Machine.has_signaled(self, before: Machine, condition: Condition) -> Bool {
-  before.is_empty(:condition(condition)) or any heir: Thread {
+  before.board.has_nobody_in(:condition(condition)) or any heir: Thread {
     before.board.is_first(heir, :condition(condition)) and signal_of(@status_of(heir)) == condition
   }
 }
@@ -104,9 +108,12 @@ spec fn Machine.has_broadcast(self, before: Machine, condition: Condition) -> Bo
   }
 }
 
+// A unit has been set aside for the longest waiter, or else has become available.
 spec fn Machine.has_offered(self, before: Machine, pool: Pool) -> Bool {
-  if @owners.items != before.owners.items { return false }
-  if before.is_empty(:pool(pool)) { return @available_of(pool) == before.available_of(pool) + 1 }
+  if before.board.has_nobody_in(:pool(pool)) {
+    return @available_of(pool) == before.available_of(pool) + 1
+  }
+
   any heir: Thread {
     before.board.is_first(heir, :pool(pool)) and @status_of(heir) == :granted(pool)
   }
@@ -120,16 +127,16 @@ spec fn Machine.has_same_request(self, before: Machine, thread: Thread) -> Bool 
   @lifecycle_of(thread).is_requested == before.lifecycle_of(thread).is_requested
 }
 
+spec fn Machine.has_same_owners(self, before: Machine) -> Bool {
+  @owners.items == before.owners.items
+}
+
 // No lock or unit has moved, and no other thread has been woken.
 spec fn Machine.shares_the_same(self, before: Machine, thread: Thread) -> Bool {
-  @owners.items == before.owners.items
+  @has_same_owners(before)
     and @available_units.items == before.available_units.items
     and identical(@held_units, before.held_units)
     and every other: Thread {
       other == thread or @status_of(other) == before.status_of(other)
     }
-}
-
-spec fn Machine.is_empty(self, queue: Queue) -> Bool {
-  every thread: Thread { @board.queue_of(thread) != queue }
 }

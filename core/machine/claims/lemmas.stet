@@ -64,31 +64,33 @@ proof fn turn_keeps_history(before: Machine, after: Machine, event: Event) {
 }
 
 proof fn nothing_to_find(machine: Machine) {
-  claim if every finding: Finding { not machine.shows(finding) } { machine.has_left_nothing() }
+  claim if every finding: Finding { not machine.bears_out(finding) } { machine.has_left_nothing() }
 
-  if every finding: Finding { not machine.shows(finding) } {
+  if every finding: Finding { not machine.bears_out(finding) } {
     prove every lock: Lock { machine.owner_of(lock) is none } by {
-      if machine.owner_of(lock) is some(owner) { prove machine.shows(:lock_held(owner, lock)) }
+      if machine.owner_of(lock) is some(owner) { prove machine.bears_out(:lock_held(owner, lock)) }
     }
 
     prove every thread: Thread {
       machine.status_of(thread) is :finished or machine.waits_for_work(thread)
     } by {
-      prove not machine.shows(:stuck(thread, machine.status_of(thread)))
+      prove not machine.bears_out(:stuck(thread, machine.status_of(thread)))
       if machine.status_of(thread) is :waiting(condition)
           and machine.unnoticed_pool(thread) is some(pool) {
-        prove machine.shows(:missed_wakeup(thread, condition, pool))
+        prove machine.bears_out(:missed_wakeup(thread, condition, pool))
       }
     }
 
     prove every thread: Thread {
       machine.has_closed_sections(thread) or machine.waits_for_work(thread)
     } by {
-      prove not machine.shows(:sections_open(thread, machine.lifecycle_of(thread).open_sections))
+      prove not machine.bears_out(
+        :sections_open(thread, machine.lifecycle_of(thread).open_sections)
+      )
     }
 
     prove every entry in machine.held_units.entry_list() { entry.value == 0 } by {
-      prove not machine.shows(:units_held(entry.key.0, entry.key.1, entry.value))
+      prove not machine.bears_out(:units_held(entry.key.0, entry.key.1, entry.value))
     }
   }
 }

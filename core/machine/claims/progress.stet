@@ -13,7 +13,7 @@ spec fn Machine.is_nearer_the_end(self, before: Machine) -> Bool {
 spec fn Machine.work_left(self) -> Int {
   claim result >= 0
 
-  @locals.count() + range_list(0, @board.statuses.size).sum(index => @work_left_for(index))
+  @locals.total_count() + range_list(0, @board.statuses.size).sum(index => @work_left_for(index))
 }
 
 // A step counts twice, since it may register a cleanup or set a local.
@@ -36,8 +36,8 @@ spec fn Machine.wakeups_left(self) -> Int {
 
 // Only `set_local` adds a thread-local value, and each one that's destroyed is gone.
 spec fn Machine.counts_locals(self, before: Machine, action: Action) -> Bool {
-  @locals.count()
-    <= before.locals.count()
+  @locals.total_count()
+    <= before.locals.total_count()
       + Int(action is :step(:set_local(_, _)))
       - Int(action is :destroy(_, _))
 }

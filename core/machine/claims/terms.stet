@@ -95,7 +95,7 @@ spec fn Machine.is_cancelable(self, thread: Thread) -> Bool {
 // Canceling the thread would put its unit back in a pool that somebody sleeps for in `wait_for`.
 spec fn Machine.would_strand_unit(self, thread: Thread) -> Bool {
   @status_of(thread) is :granted(pool)
-    and @is_empty(:pool(pool))
+    and @board.has_nobody_in(:pool(pool))
     and any watcher: Thread { @watched_pool(watcher) == pool }
 }
 

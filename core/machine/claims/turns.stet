@@ -13,7 +13,7 @@ spec fn Machine.took_turn(self, before: Machine, event: Event) -> Bool {
     and @keeps_ledger(before, event)
     and @spares_all_but(before, thread)
     and @keeps_order(before)
-    and @shows_turn(before, thread, action, effect)
+    and @acts_as_reported(before, thread, action, effect)
     and @has_effect(before, thread, action, effect)
     and @conserves_units(before, action, effect)
     and if was is :running {
@@ -80,7 +80,7 @@ spec fn Machine.stays_in_step(self, before: Machine, thread: Thread) -> Bool {
 // threads share.
 
 // What a thread's own turn does to it, given the action that the turn reports.
-spec fn Machine.shows_turn(
+spec fn Machine.acts_as_reported(
   self,
   before: Machine,
   thread: Thread,
@@ -97,7 +97,7 @@ spec fn Machine.shows_turn(
     and (now.is_requested or not was.is_requested)
     and (was.outcome is none or now.outcome == was.outcome)
     and (effect != :canceled or now.outcome == :canceled)
-    and (effect != :canceled or @owners.items == before.owners.items)
+    and (effect != :canceled or @has_same_owners(before))
     and @waits_properly(thread, action, effect)
     and @keeps_holdings(before, thread, action)
 }
