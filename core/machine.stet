@@ -273,13 +273,18 @@ fn Machine.resume(edit self, thread: Thread, status: Status) -> Effect {
   }
 }
 
+// Takes one turn of a thread that isn't in a wait.
 fn Machine.advance(edit self, thread: Thread) -> (Action, Effect) {
   proved require @status_of(thread) is :running
+
+  // The five claims of every action. See `took_turn`.
   claim @spares_all_but(old self, thread)
   claim @keeps_order(old self)
   claim @acts_as_reported(old self, thread, result.0, result.1)
   claim @has_effect(old self, thread, result.0, result.1)
   claim @conserves_units(old self, result.0, result.1)
+
+  // The action is the one that the thread has to take next.
   claim @follows_script(old self, thread, result.0, result.1)
 
   if @outcome(thread) is some(outcome) { return @unwind(thread, outcome) }
@@ -293,16 +298,21 @@ fn Machine.advance(edit self, thread: Thread) -> (Action, Effect) {
   (:step(step), @perform(thread, step))
 }
 
+// Carries out a step, or the step that a cleanup or a destructor stands for.
 fn Machine.perform(edit self, thread: Thread, step: Step) -> Effect {
   spec was = (old self).lifecycle_of(thread)
   spec stops = must_stop(was) and not was.is_cleaning and (old self).can_cancel_at(thread, step)
 
   proved require @status_of(thread) is :running
+
+  // The five claims of every action. See `took_turn`.
   claim @spares_all_but(old self, thread)
   claim @keeps_order(old self)
   claim @acts_as_reported(old self, thread, :step(step), result)
   claim @has_effect(old self, thread, :step(step), result)
   claim @conserves_units(old self, :step(step), result)
+
+  // It stays in this step, and is canceled exactly if it has to stop here.
   claim @stays_in_step(old self, thread)
   claim (result == :canceled) == stops
   claim stops or @lifecycle_of(thread).outcome == was.outcome

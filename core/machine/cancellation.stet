@@ -124,11 +124,15 @@ fn Machine.interrupt(edit self, thread: Thread) -> Thread? {
 fn Machine.unwind(edit self, thread: Thread, outcome: Outcome) -> (Action, Effect) {
   proved require @lifecycle_of(thread).outcome == outcome
   proved require @status_of(thread) is :running
+
+  // The five claims of every action. See `took_turn`.
   claim @spares_all_but(old self, thread)
   claim @keeps_order(old self)
   claim @acts_as_reported(old self, thread, result.0, result.1)
   claim @has_effect(old self, thread, result.0, result.1)
   claim @conserves_units(old self, result.0, result.1)
+
+  // The thread takes no more steps, and keeps its outcome.
   claim @follows_script(old self, thread, result.0, result.1)
 
   if @run_cleanup(thread) is some(turn) { return turn }
@@ -141,11 +145,15 @@ fn Machine.unwind(edit self, thread: Thread, outcome: Outcome) -> (Action, Effec
 // The record is removed first, so a cleanup that sleeps or is refused can't run a second time.
 fn Machine.run_cleanup(edit self, thread: Thread) -> (Action, Effect)? {
   proved require @status_of(thread) is :running
+
+  // The five claims of every action. See `took_turn`.
   claim @spares_all_but(old self, thread)
   claim @keeps_order(old self)
   claim if result is some((action, effect)) { @acts_as_reported(old self, thread, action, effect) }
   claim if result is some((action, effect)) { @has_effect(old self, thread, action, effect) }
   claim if result is some((action, effect)) { @conserves_units(old self, action, effect) }
+
+  // With no cleanup left, nothing changes.
   claim if result is none { identical(self, old self) }
 
   cleanup = try @lifecycles[thread].begin_cleanup()
@@ -156,6 +164,8 @@ fn Machine.destroy_local(edit self, thread: Thread) -> (Action, Effect)? {
   proved require @status_of(thread) is :running
   proved require @lifecycle_of(thread).outcome is not none
   proved require @lifecycle_of(thread).cleanups.is_empty()
+
+  // The five claims of every action. See `took_turn`.
   claim @spares_all_but(old self, thread)
   claim @keeps_order(old self)
   claim if result is some((action, effect)) { @acts_as_reported(old self, thread, action, effect) }

@@ -3,6 +3,10 @@
 part of machine
 
 // Everything that's claimed of one turn, whoever chose its thread.
+//
+// Five of its parts, from `spares_all_but` to `conserves_units`, hold of every action, and each
+// function that takes one claims them in turn. They're written out there because the prover has to
+// take them one at a time. Under a single name, it finds no proof for `perform` or `advance`.
 spec fn Machine.took_turn(self, before: Machine, event: Event) -> Bool {
   Event { thread, action, effect } = event
   was = before.status_of(thread)
