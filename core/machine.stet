@@ -330,7 +330,13 @@ fn Machine.perform(edit self, thread: Thread, step: Step) -> Effect {
     :release(pool) => return @release(thread, pool)
     :consume(pool) => return @drop_unit(thread, pool)
     :join(target) => return @join(thread, target)
-    :cancel(target) => _ = @cancel(target)
+    :cancel(target) => {
+      _ = @cancel(target)
+
+      // This is the hardest case, and the proof is much quicker when it's taken alone.
+      prove @has_effect(old self, thread, :step(step), :done)
+      return :done
+    }
     :test_cancel => if @lifecycles[thread].act_on_request() { return :canceled }
     :protect => @lifecycles[thread].open_section()
     :unprotect => if not @lifecycles[thread].close_section() { return :refused(:no_open_section) }

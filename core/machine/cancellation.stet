@@ -89,6 +89,7 @@ fn Machine.must_take_unit(self, thread: Thread) -> Bool {
 // wakeup, if any.
 fn Machine.interrupt(edit self, thread: Thread) -> Thread? {
   proved require @lifecycle_of(thread).outcome == :canceled
+  claim @has_same_units(old self)
 
   match @status(thread) {
     :waiting(condition) => {
