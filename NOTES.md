@@ -22,23 +22,23 @@ None.
 
 ### Threads and requests
 - All threads start together, in the order that they were added. Scripts have no loops, branches or timers.
-- A misused step, such as unlocking a lock that isn't held, changes nothing and isn't a cancellation point. The thread goes on, and the audit lists it.
+- A misused step, such as unlocking a lock that isn't held, isn't a cancellation point, and its thread goes on.
 - A thread that reaches its end with a request still waiting completes, and a request has no effect on a thread that's already unwinding.
-- A thread that has been woken is still inside its wait until its next turn, so a request in between can cancel it. If a request can't take back the unit that's set aside for a thread, the thread takes the unit, and the request waits.
+- A thread that has been woken is still inside its wait until its next turn, so a request in between can cancel it. In the one exception, which README.md gives, the thread takes the unit that's set aside for it, and the request waits.
 - A signal that's passed on goes to whoever has waited longest by then, even if they began after it was sent. With no waiter it's dropped. A broadcast is never passed on.
 - A cleanup that has been dismissed no longer counts as registered.
 - Any number of threads may join one thread, any number of times.
 - Thread-local values are destroyed newest first. Overwriting a value doesn't make it newer.
 
 ### Audits
-- An audit lists held locks, held units, open sections, sleepers, refusals, units that were thrown away and additions without a lock, in that order. Open sections get one finding for each thread, with their number, in the order that the threads were added.
+- Open sections get one finding for each thread, with their number, in the order that the threads were added.
 - A thread that's stuck or idle in a step hasn't run out of steps, even if that's its last step and is a `pop_cleanup`, so its sections aren't listed as left open. One that's stuck in a cleanup or a destructor after its last step has run out.
 - The finding of a thread that's stuck regaining a lock ends by naming the condition, as in `, in its wait on ready`.
 
 ### Rehearsals and surveys
 - A rehearsal leaves out a trial that differs from the one before only in its turn.
 - The same survey always gives the same examples. A target that's listed twice counts once.
-- A survey lists its findings by their requests, then by kind in an audit's order, and then by thread. Stuck threads and missed wakeups are one kind, as they are in an audit. Units that were thrown away then go by pool, and each different count is a finding. Additions without a lock then go by pool and by lock.
+- A survey lists its findings by their requests, then by kind in an audit's order, and then by thread. Stuck threads and missed wakeups are one kind. Units that were thrown away then go by pool, and each different count is a finding. Additions without a lock then go by pool and by lock.
 - A target that the script has asked to stop can still get the survey's one request, until it starts to unwind.
 - A step is tried even if its target only gets that far after a request to another target.
 - A survey that needs exactly as many moves as its limit finishes. Retracing moves that it has already tried doesn't count toward the limit.
